@@ -1,0 +1,2 @@
+# notices
+A Stet package that manages a stack of passing on-screen notices. SPEC.md describes it.
