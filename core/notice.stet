@@ -1,0 +1,57 @@
+// What a caller posts, and how long it takes to read.
+
+import unicode
+
+// A length on the screen. Window systems keep these in 32 bits.
+pub type Pixels = Int where 0 <= it <= 0x7fff_ffff
+pub type Extent = Pixels where it > 0
+
+pub type Percent = Int where 0 <= it <= 100
+pub type Delay = Duration where it > 0s
+
+pub type Importance = low | normal | urgent
+
+// How long a notice has to be readable before it expires.
+pub type Lifetime = reading_time | exactly(Delay) | until_dismissed
+
+pub data Notice {
+  text: Text,
+  // The height that the caller needs to draw it, with its buttons.
+  height: Extent,
+  importance: Importance = :normal,
+  // The labels of its action buttons.
+  buttons: List<Text> = [],
+  lifetime: Lifetime = :reading_time,
+  // A notice that shows progress has no countdown, even at 100, until an update takes this away.
+  progress: Percent? = none,
+}
+
+// How fast the user reads.
+pub data Pace {
+  // The time to see that a notice is there.
+  to_notice: Delay = 2s,
+  // For each character of its text and its buttons. The default is about 170 words a minute.
+  per_character: Duration where it >= 0s = 60ms,
+  // The time to decide and reach for a button, if it has any.
+  to_act: Duration where it >= 0s = 3s,
+}
+
+// Returns how long the notice has to be readable, or none if it doesn't expire.
+pub fn Notice.duration(self, pace: Pace) -> Delay? {
+  if @progress is not none { return none }
+
+  match @lifetime {
+    :reading_time => @reading_time(pace)
+    :exactly(duration) => duration
+    :until_dismissed => none
+  }
+}
+
+fn Notice.reading_time(self, pace: Pace) -> Delay {
+  var time: Delay = pace.to_notice + pace.time_for(@text)
+  for label in @buttons { time += pace.time_for(label) }
+  if @buttons.is_empty() { time } else { time + pace.to_act }
+}
+
+// This counts characters and not words, since many scripts put no spaces between words.
+fn Pace.time_for(self, text: Str) -> Duration { @per_character * unicode.grapheme_count(text) }
