@@ -36,6 +36,15 @@ pub data Pace {
   to_act: Duration where it >= 0s = 3s,
 }
 
+// Whether this notice goes ahead of the other, whichever came first. Of two that are as important,
+// one that expires goes ahead of one that doesn't, or a long upload would cover it until the end.
+pub fn Notice.outranks(self, other: Notice) -> Bool {
+  if @importance != other.importance { return Int(@importance) > Int(other.importance) }
+  @expires() and not other.expires()
+}
+
+fn Notice.expires(self) -> Bool { @progress is none and @lifetime is not :until_dismissed }
+
 // Returns how long the notice has to be readable, or none if it doesn't expire.
 pub fn Notice.duration(self, pace: Pace) -> Delay? {
   if @progress is not none { return none }

@@ -1,0 +1,61 @@
+// The notices that haven't ended, in the order in which they get to the front, and the endings that
+// the caller hasn't collected yet.
+
+import ./notice { Notice }
+
+// Stands for one post to one stack. Ids are never reused.
+pub type Id = distinct Int
+
+// Why a notice left. `acted` holds the label of the button.
+pub type Reason = dismissed | acted(Text)
+
+pub data Ending { id: Id, notice: Notice, reason: Reason }
+
+pub data Entry { id: Id, notice: Notice }
+
+pub type Queue {
+  pub readonly entries: List<Entry> = [],
+  pub readonly endings: List<Ending> = [],
+  pub readonly posts: Size = 0,
+}
+
+pub fn Queue.new() -> Queue { Queue {} }
+
+pub fn Queue.post(edit self, take notice: Notice) -> Id {
+  id = Id(@posts)
+  @posts += 1
+  line_up(edit @entries, Entry { id, notice })
+  id
+}
+
+// Returns false if the notice has ended already.
+pub fn Queue.dismiss(edit self, id: Id) -> Bool {
+  at = @position(id) else return false
+  @end(at, :dismissed)
+  true
+}
+
+// Returns false if the notice has ended already, or has no such button.
+pub fn Queue.act(edit self, id: Id, label: Str) -> Bool {
+  at = @position(id) else return false
+  if not @entries[at].notice.buttons.has(label) { return false }
+  @end(at, :acted(label))
+  true
+}
+
+pub fn Queue.take_endings(edit self) -> List<Ending> { @endings.take() }
+
+fn Queue.position(self, id: Id) -> Int? { @entries.find_where(entry => entry.id == id) }
+
+fn Queue.end(edit self, at: Int, take reason: Reason) {
+  require 0 <= at < @entries.size
+
+  Entry { id, notice } = @entries.remove(at)
+  @endings.push(Ending { id, notice, reason })
+}
+
+// Puts an entry behind all of those that it doesn't outrank.
+fn line_up(edit entries: List<Entry>, take entry: Entry) {
+  ahead = entries.find_last_where(other => not entry.notice.outranks(other.notice))
+  entries.insert(if ahead is some(at) { at + 1 } else { 0 }, entry)
+}
