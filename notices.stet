@@ -1,18 +1,80 @@
-// A stack of short on-screen notices that go away by themselves.
+// A stack of short on-screen notices that go away by themselves. It draws nothing and reads no
+// clock: the caller tells it what happens and when, and asks it what to draw.
+//
+// Each call that reports an event takes the time of that event. The time since the previous call is
+// then counted as things stood during it, however seldom the caller calls.
 
 pub module
 
 import ./core/notice
-
-pub type Delay = notice.Delay
-
-pub type Percent = notice.Percent
-
-pub type Pixels = notice.Pixels
-
-pub type Extent = notice.Extent
+import ./core/queue { Queue }
 
 pub type Notice = notice.Notice
 pub type Importance = notice.Importance
 pub type Lifetime = notice.Lifetime
 pub type Pace = notice.Pace
+pub type Pixels = notice.Pixels
+pub type Extent = notice.Extent
+pub type Percent = notice.Percent
+pub type Delay = notice.Delay
+
+pub type Id = queue.Id
+pub type Reason = queue.Reason
+pub type Ending = queue.Ending
+
+pub type Stack {
+  queue: Queue,
+  // The latest time that any call has given.
+  now: MonotonicTime = MonotonicTime.distant_past(),
+  is_visible: Bool = true,
+}
+
+// Makes an empty stack, in a window that's visible.
+pub fn Stack.new(pace: Pace = Pace {}) -> Stack { Stack { queue: Queue.new(pace) } }
+
+// Adds a notice. Its id will be in exactly one ending.
+pub fn Stack.post(edit self, now: MonotonicTime, take posted: Notice) -> ignorable Id {
+  @pass_time(now)
+  @queue.post(posted)
+}
+
+// Ends a notice, whether it's shown or waiting. Returns false if it has ended already.
+pub fn Stack.dismiss(edit self, now: MonotonicTime, id: Id) -> ignorable Bool {
+  @pass_time(now)
+  @queue.dismiss(id)
+}
+
+// Ends a notice because one of its buttons was pressed. Returns false if it has ended already, or
+// has no such button. Do the button's work when its ending comes, so that it's done only once.
+pub fn Stack.act(edit self, now: MonotonicTime, id: Id, label: Str) -> ignorable Bool {
+  @pass_time(now)
+  @queue.act(id, label)
+}
+
+// Says that time has passed and nothing else has happened.
+pub fn Stack.advance(edit self, now: MonotonicTime) { @pass_time(now) }
+
+// Says whether the user can see the window. No countdown runs while they can't.
+pub fn Stack.set_visible(edit self, now: MonotonicTime, is_visible: Bool) {
+  @pass_time(now)
+  @is_visible = is_visible
+}
+
+// Returns the endings since this was last called, oldest first.
+pub fn Stack.take_endings(edit self) -> List<Ending> { @queue.take_endings() }
+
+// Returns when to call `advance` if nothing else happens first, or none if no countdown is running.
+pub fn Stack.next_expiry(self) -> MonotonicTime? {
+  if not @is_counting() { return none }
+  @now + try @queue.entries.first()?.time_left
+}
+
+// Whether time counts against the front notice. It never counts against any other.
+fn Stack.is_counting(self) -> Bool { @is_visible }
+
+// Events from different sources can arrive out of order, so a time that's past means "no later".
+fn Stack.pass_time(edit self, now: MonotonicTime) {
+  if now <= @now { return }
+  if @is_counting() { @queue.read_front(now - @now) }
+  @now = now
+}

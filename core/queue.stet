@@ -1,30 +1,36 @@
 // The notices that haven't ended, in the order in which they get to the front, and the endings that
 // the caller hasn't collected yet.
 
-import ./notice { Notice }
+import ./notice { Delay, Notice, Pace }
 
 // Stands for one post to one stack. Ids are never reused.
 pub type Id = distinct Int
 
 // Why a notice left. `acted` holds the label of the button.
-pub type Reason = dismissed | acted(Text)
+pub type Reason = expired | dismissed | acted(Text)
 
 pub data Ending { id: Id, notice: Notice, reason: Reason }
 
-pub data Entry { id: Id, notice: Notice }
+pub data Entry {
+  id: Id,
+  notice: Notice,
+  // This is none for a notice that doesn't expire.
+  time_left: Delay?,
+}
 
 pub type Queue {
+  pub readonly pace: Pace,
   pub readonly entries: List<Entry> = [],
   pub readonly endings: List<Ending> = [],
   pub readonly posts: Size = 0,
 }
 
-pub fn Queue.new() -> Queue { Queue {} }
+pub fn Queue.new(pace: Pace = Pace {}) -> Queue { Queue { pace } }
 
 pub fn Queue.post(edit self, take notice: Notice) -> Id {
   id = Id(@posts)
   @posts += 1
-  line_up(edit @entries, Entry { id, notice })
+  line_up(edit @entries, Entry { id, time_left: notice.duration(@pace), notice })
   id
 }
 
@@ -43,6 +49,15 @@ pub fn Queue.act(edit self, id: Id, label: Str) -> Bool {
   true
 }
 
+// Counts a stretch of reading against the front notice. Any time that it had no need for is dropped
+// and not passed on, since the caller hasn't drawn the next one in front yet.
+pub fn Queue.read_front(edit self, elapsed: Duration) {
+  require elapsed >= 0s
+
+  time_left = @entries.first()?.time_left else return
+  if elapsed >= time_left { @end(0, :expired) } else { @entries[0].time_left = time_left - elapsed }
+}
+
 pub fn Queue.take_endings(edit self) -> List<Ending> { @endings.take() }
 
 fn Queue.position(self, id: Id) -> Int? { @entries.find_where(entry => entry.id == id) }
@@ -50,7 +65,7 @@ fn Queue.position(self, id: Id) -> Int? { @entries.find_where(entry => entry.id 
 fn Queue.end(edit self, at: Int, take reason: Reason) {
   require 0 <= at < @entries.size
 
-  Entry { id, notice } = @entries.remove(at)
+  Entry { id, notice, .. } = @entries.remove(at)
   @endings.push(Ending { id, notice, reason })
 }
 

@@ -1,0 +1,62 @@
+import notices { Notice, Stack }
+import ./helpers { at, endings, plain }
+
+test "a notice expires when its reading time is up, and no sooner" {
+  var stack = Stack.new()
+  id = stack.post(at(0s), Notice { text: "Saved", height: 40 })
+  expect stack.next_expiry() == at(2300ms)
+  stack.advance(at(2300ms - 1us))
+  expect endings(edit stack).is_empty()
+  stack.advance(at(2300ms))
+  expect endings(edit stack) == [(id, :expired)] and stack.next_expiry() is none
+}
+
+test "a covered notice keeps the time that it had left" {
+  var stack = Stack.new()
+  saved = stack.post(at(0s), plain("Saved"))
+  failed = stack.post(at(1s), Notice { ..plain("Failed"), importance: :urgent })
+  stack.advance(at(5s))
+  expect endings(edit stack) == [(failed, :expired)] and stack.next_expiry() == at(8s)
+  stack.advance(at(8s))
+  expect endings(edit stack) == [(saved, :expired)]
+}
+
+test "a late call doesn't expire a notice that was never drawn in front" {
+  var stack = Stack.new()
+  first = stack.post(at(0s), plain("a"))
+  stack.post(at(0s), plain("b"))
+  stack.advance(at(60s))
+  expect endings(edit stack) == [(first, :expired)] and stack.next_expiry() == at(64s)
+}
+
+test "time in a hidden window doesn't count, though no call came during it" {
+  var stack = Stack.new()
+  stack.post(at(0s), plain("Saved"))
+  stack.set_visible(at(1s), false)
+  expect stack.next_expiry() is none
+  stack.set_visible(at(1h), true)
+  expect endings(edit stack).is_empty() and stack.next_expiry() == at(1h + 3s)
+}
+
+test "a time that's past neither gives time back nor counts it twice" {
+  var stack = Stack.new()
+  stack.post(at(10s), plain("Saved"))
+  stack.advance(at(12s))
+  stack.advance(at(1s))
+  stack.advance(at(13s))
+  expect stack.next_expiry() == at(14s)
+}
+
+test "a notice that's kept until dismissed outlasts the clock" {
+  var stack = Stack.new()
+  id = stack.post(at(0s), Notice { ..plain("Offline"), lifetime: :until_dismissed })
+  stack.advance(MonotonicTime.distant_future())
+  expect stack.dismiss(at(0s), id) and endings(edit stack) == [(id, :dismissed)]
+}
+
+test "a button that's pressed too late doesn't end the notice again" {
+  var stack = Stack.new()
+  id = stack.post(at(0s), Notice { ..plain("Deleted"), buttons: ["Undo"] })
+  expect not stack.act(at(4s), id, "Undo")
+  expect endings(edit stack) == [(id, :expired)]
+}

@@ -1,0 +1,10 @@
+import notices { Id, Notice, Reason, Stack }
+
+pub fn at(time: Duration) -> MonotonicTime { MonotonicTime.distant_past() + 1h + time }
+
+// A notice that expires after four seconds of reading.
+pub fn plain(text: Str) -> Notice { Notice { text, height: 40, lifetime: :exactly(4s) } }
+
+pub fn endings(edit stack: Stack) -> List<(Id, Reason)> {
+  stack.take_endings().map(ending => (ending.id, ending.reason))
+}
