@@ -7,6 +7,7 @@
 pub module
 
 import ./core/notice
+import ./core/pile { Pile, Slot }
 import ./core/queue { Queue }
 
 pub type Notice = notice.Notice
@@ -22,43 +23,86 @@ pub type Id = queue.Id
 pub type Reason = queue.Reason
 pub type Ending = queue.Ending
 
+pub type Shape = pile.Shape
+
+// A notice to draw. Its box is as wide as the pile, and starts `offset` from the pile's edge.
+pub data Placement {
+  id: Id,
+  notice: Notice,
+  offset: Pixels,
+  // Clip the notice to this, which isn't always its own height.
+  height: Extent,
+  // Only the far end of a covered notice shows, so draw it as a blank card.
+  is_covered: Bool,
+  // The buttons to draw.
+  buttons: List<Text>,
+  // This is as of the latest call, and is none for a notice that doesn't expire.
+  time_left: Delay?,
+}
+
 pub type Stack {
   queue: Queue,
+  pile: Pile,
   // The latest time that any call has given.
   now: MonotonicTime = MonotonicTime.distant_past(),
   is_visible: Bool = true,
 }
 
 // Makes an empty stack, in a window that's visible.
-pub fn Stack.new(pace: Pace = Pace {}) -> Stack { Stack { queue: Queue.new(pace) } }
+pub fn Stack.new(shape: Shape = Shape {}, pace: Pace = Pace {}) -> Stack {
+  Stack { queue: Queue.new(pace), pile: Pile.new(shape) }
+}
 
 // Adds a notice. Its id will be in exactly one ending.
 pub fn Stack.post(edit self, now: MonotonicTime, take posted: Notice) -> ignorable Id {
   @pass_time(now)
-  @queue.post(posted)
+  id = @queue.post(posted)
+  @arrange()
+  id
 }
 
 // Ends a notice, whether it's shown or waiting. Returns false if it has ended already.
 pub fn Stack.dismiss(edit self, now: MonotonicTime, id: Id) -> ignorable Bool {
   @pass_time(now)
-  @queue.dismiss(id)
+  has_ended = @queue.dismiss(id)
+  @arrange()
+  has_ended
 }
 
 // Ends a notice because one of its buttons was pressed. Returns false if it has ended already, or
 // has no such button. Do the button's work when its ending comes, so that it's done only once.
 pub fn Stack.act(edit self, now: MonotonicTime, id: Id, label: Str) -> ignorable Bool {
   @pass_time(now)
-  @queue.act(id, label)
+  has_ended = @queue.act(id, label)
+  @arrange()
+  has_ended
 }
 
 // Says that time has passed and nothing else has happened.
-pub fn Stack.advance(edit self, now: MonotonicTime) { @pass_time(now) }
+pub fn Stack.advance(edit self, now: MonotonicTime) {
+  @pass_time(now)
+  @arrange()
+}
 
 // Says whether the user can see the window. No countdown runs while they can't.
 pub fn Stack.set_visible(edit self, now: MonotonicTime, is_visible: Bool) {
   @pass_time(now)
   @is_visible = is_visible
+  @arrange()
 }
+
+// Changes the pile's measurements, as when the window is resized.
+pub fn Stack.set_shape(edit self, now: MonotonicTime, shape: Shape) {
+  @pass_time(now)
+  @pile.arrange(@queue.entries, shape)
+}
+
+// Returns the notices to draw, nearest the edge first. Paint them in reverse, so that the front one
+// ends up on top.
+pub fn Stack.placements(self) -> List<Placement> { @pile.slots.map(slot => @placement(slot)) }
+
+// Returns how many notices aren't shown for lack of room, as for a "3 more" label.
+pub fn Stack.waiting_count(self) -> Size { @queue.entries.size - @pile.slots.size }
 
 // Returns the endings since this was last called, oldest first.
 pub fn Stack.take_endings(edit self) -> List<Ending> { @queue.take_endings() }
@@ -77,4 +121,19 @@ fn Stack.pass_time(edit self, now: MonotonicTime) {
   if now <= @now { return }
   if @is_counting() { @queue.read_front(now - @now) }
   @now = now
+}
+
+fn Stack.arrange(edit self) { @pile.arrange(@queue.entries, @pile.shape) }
+
+fn Stack.placement(self, slot: Slot) -> Placement {
+  entry = @queue.get(slot.id) else panic("the pile is arranged after each change to the queue")
+  Placement {
+    id: slot.id,
+    notice: entry.notice,
+    offset: slot.offset,
+    height: slot.height,
+    is_covered: slot.id != @pile.slots[0].id,
+    buttons: slot.buttons,
+    time_left: entry.time_left,
+  }
 }

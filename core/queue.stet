@@ -60,6 +60,8 @@ pub fn Queue.read_front(edit self, elapsed: Duration) {
 
 pub fn Queue.take_endings(edit self) -> List<Ending> { @endings.take() }
 
+pub fn Queue.get(self, id: Id) -> read Entry? { @entries.first_where(entry => entry.id == id) }
+
 fn Queue.position(self, id: Id) -> Int? { @entries.find_where(entry => entry.id == id) }
 
 fn Queue.end(edit self, at: Int, take reason: Reason) {

@@ -8,3 +8,8 @@ pub fn plain(text: Str) -> Notice { Notice { text, height: 40, lifetime: :exactl
 pub fn endings(edit stack: Stack) -> List<(Id, Reason)> {
   stack.take_endings().map(ending => (ending.id, ending.reason))
 }
+
+// The id, offset and height of each notice that's shown.
+pub fn boxes(stack: Stack) -> List<(Id, Int, Int)> {
+  stack.placements().map(placed => (placed.id, Int(placed.offset), Int(placed.height)))
+}
