@@ -24,6 +24,7 @@ pub type Reason = queue.Reason
 pub type Ending = queue.Ending
 
 pub type Shape = pile.Shape
+pub type Point = pile.Point
 
 // A notice to draw. Its box is as wide as the pile, and starts `offset` from the pile's edge.
 pub data Placement {
@@ -34,6 +35,7 @@ pub data Placement {
   height: Extent,
   // Only the far end of a covered notice shows, so draw it as a blank card.
   is_covered: Bool,
+  is_hovered: Bool,
   // The buttons to draw.
   buttons: List<Text>,
   // This is as of the latest call, and is none for a notice that doesn't expire.
@@ -84,6 +86,12 @@ pub fn Stack.advance(edit self, now: MonotonicTime) {
   @arrange()
 }
 
+// Says where the pointer is, or with none, that it has left the window or a finger has lifted.
+pub fn Stack.move_pointer(edit self, now: MonotonicTime, pointer: Point?) {
+  @pass_time(now)
+  @pile.arrange(@queue.entries, @pile.shape, pointer)
+}
+
 // Says whether the user can see the window. No countdown runs while they can't.
 pub fn Stack.set_visible(edit self, now: MonotonicTime, is_visible: Bool) {
   @pass_time(now)
@@ -94,12 +102,14 @@ pub fn Stack.set_visible(edit self, now: MonotonicTime, is_visible: Bool) {
 // Changes the pile's measurements, as when the window is resized.
 pub fn Stack.set_shape(edit self, now: MonotonicTime, shape: Shape) {
   @pass_time(now)
-  @pile.arrange(@queue.entries, shape)
+  @pile.arrange(@queue.entries, shape, @pile.pointer)
 }
 
 // Returns the notices to draw, nearest the edge first. Paint them in reverse, so that the front one
 // ends up on top.
 pub fn Stack.placements(self) -> List<Placement> { @pile.slots.map(slot => @placement(slot)) }
+
+pub fn Stack.is_fanned_out(self) -> Bool { @pile.is_fanned_out() }
 
 // Returns how many notices aren't shown for lack of room, as for a "3 more" label.
 pub fn Stack.waiting_count(self) -> Size { @queue.entries.size - @pile.slots.size }
@@ -114,7 +124,7 @@ pub fn Stack.next_expiry(self) -> MonotonicTime? {
 }
 
 // Whether time counts against the front notice. It never counts against any other.
-fn Stack.is_counting(self) -> Bool { @is_visible }
+fn Stack.is_counting(self) -> Bool { @is_visible and not @is_fanned_out() }
 
 // Events from different sources can arrive out of order, so a time that's past means "no later".
 fn Stack.pass_time(edit self, now: MonotonicTime) {
@@ -123,7 +133,7 @@ fn Stack.pass_time(edit self, now: MonotonicTime) {
   @now = now
 }
 
-fn Stack.arrange(edit self) { @pile.arrange(@queue.entries, @pile.shape) }
+fn Stack.arrange(edit self) { @pile.arrange(@queue.entries, @pile.shape, @pile.pointer) }
 
 fn Stack.placement(self, slot: Slot) -> Placement {
   entry = @queue.get(slot.id) else panic("the pile is arranged after each change to the queue")
@@ -132,7 +142,8 @@ fn Stack.placement(self, slot: Slot) -> Placement {
     notice: entry.notice,
     offset: slot.offset,
     height: slot.height,
-    is_covered: slot.id != @pile.slots[0].id,
+    is_covered: not @is_fanned_out() and slot.id != @pile.slots[0].id,
+    is_hovered: @pile.is_hovered(slot),
     buttons: slot.buttons,
     time_left: entry.time_left,
   }

@@ -20,15 +20,70 @@ pub data Slot { id: Id, offset: Pixels, height: Extent, buttons: List<Text> }
 
 pub fn Slot.end(self) -> Int { @offset + @height }
 
-// The slots are in order of their offsets.
-pub type Pile { pub readonly shape: Shape, pub readonly slots: List<Slot> = [] }
+// A place in the pile's own terms: x is from its left side, and y is an offset.
+pub data Point { x: Int, y: Int }
+
+pub type Pile {
+  pub readonly shape: Shape,
+  pub readonly pointer: Point? = none,
+  // These are in order of their offsets.
+  pub readonly slots: List<Slot> = [],
+  // How far the fan extends, or none while the notices are piled up. It doesn't shrink when one
+  // leaves, so that closing the last in line doesn't fold the rest away.
+  pub readonly reach: Pixels? = none,
+}
 
 pub fn Pile.new(shape: Shape) -> Pile { Pile { shape } }
 
-// Brings the pile up to date with the queue's entries.
-pub fn Pile.arrange(edit self, entries: [Entry], shape: Shape) {
-  @shape = shape
-  @slots = piled_up(spread_out(entries, shape), shape.peek)
+pub fn Pile.is_fanned_out(self) -> Bool { @reach is not none }
+
+pub fn Pile.is_hovered(self, slot: Slot) -> Bool {
+  is_over(@pointer, @shape, slot.offset, slot.end())
+}
+
+// Brings the pile up to date. While the pointer stays on the fan, nothing in it moves: a notice
+// that leaves leaves a hole, and one that arrives goes at the far end. That protects the button
+// that the pointer is heading for as well as the one that it's on, and a double click can't hit two
+// notices.
+pub fn Pile.arrange(edit self, entries: [Entry], shape: Shape, pointer: Point?) {
+  spread = spread_out(entries, shape)
+  if @reach is some(reach) and is_over(pointer, shape, 0, reach) {
+    var slots = @slots.filter(slot => entries.any(entry => entry.id == slot.id))
+    if not slots.is_empty() {
+      new_reach = add_arrivals(edit slots, reach, entries[..spread.size], shape)
+      self = Pile { shape, pointer, slots, reach: new_reach }
+      return
+    }
+  }
+
+  piled = piled_up(spread, shape.peek)
+  self = if is_over(pointer, shape, 0, far_end(piled)) {
+    Pile { shape, pointer, reach: far_end(spread), slots: spread }
+  } else {
+    Pile { shape, pointer, slots: piled }
+  }
+}
+
+fn is_over(pointer: Point?, shape: Shape, from: Int, to: Int) -> Bool {
+  pointer is some(point) and 0 <= point.x < shape.width and from <= point.y < to
+}
+
+fn far_end(slots: [Slot]) -> Int {
+  if slots.last() is some(slot) { slot.end() } else { 0 }
+}
+
+// Adds those of the chosen that the fan lacks, while there's room, and returns its new reach. This
+// may go past max_shown, or a pointer that was left on a full pile would keep urgent news away.
+fn add_arrivals(edit slots: List<Slot>, reach: Pixels, chosen: [Entry], shape: Shape) -> Pixels {
+  var end = reach
+  for entry in chosen {
+    if slots.any(slot => slot.id == entry.id) { continue }
+    slot = slot_after(end, entry, shape) else break
+    end = slot.end()
+    slots.push(slot)
+  }
+
+  end
 }
 
 // Chooses the notices to show, and lays them end to end. A small one never jumps ahead of one that

@@ -1,6 +1,9 @@
-import notices { Id, Notice, Reason, Stack }
+import notices { Id, Notice, Point, Reason, Stack }
 
 pub fn at(time: Duration) -> MonotonicTime { MonotonicTime.distant_past() + 1h + time }
+
+// A place on the pile's center line.
+pub fn point(y: Int) -> Point { Point { x: 180, y } }
 
 // A notice that expires after four seconds of reading.
 pub fn plain(text: Str) -> Notice { Notice { text, height: 40, lifetime: :exactly(4s) } }

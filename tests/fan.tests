@@ -1,0 +1,111 @@
+import notices { Id, Notice, Point, Shape, Stack }
+import ./helpers { at, boxes, endings, plain, point }
+
+fn post_three(edit stack: Stack) -> (Id, Id, Id) {
+  a = stack.post(at(0s), plain("a"))
+  b = stack.post(at(0s), Notice { ..plain("b"), height: 60, buttons: ["Retry"] })
+  (a, b, stack.post(at(0s), plain("c")))
+}
+
+test "the pile fans out under the pointer, and the front notice stays where it was" {
+  var stack = Stack.new()
+  (a, b, c) = post_three(edit stack)
+  stack.move_pointer(at(0s), each(Point { x: 0, y: 0 }, Point { x: 359, y: 55 }))
+  expect boxes(stack) == [(a, 0, 40), (b, 48, 60), (c, 116, 40)]
+  expect stack.placements().all(placed => not placed.is_covered)
+  expect stack.placements().map(placed => placed.buttons.size) == [0, 1, 0]
+}
+
+test "a pointer that's just beside the pile doesn't open it" {
+  var stack = Stack.new()
+  _ = post_three(edit stack)
+  stack.move_pointer(
+    at(0s),
+    each(point(-1), point(56), Point { x: -1, y: 0 }, Point { x: 360, y: 0 }),
+  )
+  expect not stack.is_fanned_out()
+}
+
+test "the fan stays open across its gaps, and closes past its end" {
+  var stack = Stack.new()
+  (a, b, c) = post_three(edit stack)
+  for y in 0..156 {
+    stack.move_pointer(at(0s), point(y))
+    expect stack.is_fanned_out()
+  }
+
+  expect stack.placements().map(placed => placed.is_hovered) == [false, false, true]
+  stack.move_pointer(at(0s), point(156))
+  expect boxes(stack) == [(a, 0, 40), (b, 8, 40), (c, 16, 40)]
+}
+
+test "time on the pile doesn't count, though no call came during it" {
+  var stack = Stack.new()
+  _ = post_three(edit stack)
+  stack.move_pointer(at(1s), point(10))
+  expect stack.next_expiry() is none
+  stack.move_pointer(at(1h), none)
+  expect endings(edit stack).is_empty() and stack.next_expiry() == at(1h + 3s)
+}
+
+test "a notice that appears under a resting pointer is hovered" {
+  var stack = Stack.new()
+  stack.move_pointer(at(0s), point(10))
+  expect not stack.is_fanned_out()
+  stack.post(at(1s), plain("a"))
+  expect stack.placements()[0].is_hovered and stack.next_expiry() is none
+}
+
+test "the hovered notice stays put while others leave and arrive" {
+  var stack = Stack.new()
+  (a, b, c) = post_three(edit stack)
+  stack.move_pointer(at(0s), point(10))
+  stack.move_pointer(at(0s), point(100))
+  stack.dismiss(at(1s), a)
+  urgent = stack.post(at(2s), Notice { ..plain("d"), importance: :urgent })
+  expect boxes(stack) == [(b, 48, 60), (c, 116, 40), (urgent, 164, 40)]
+  stack.move_pointer(at(3s), none)
+  expect boxes(stack) == [(urgent, 0, 40), (b, 8, 40), (c, 16, 40)]
+}
+
+test "nothing slides under the pointer after a click" {
+  var stack = Stack.new()
+  (a, b, c) = post_three(edit stack)
+  waiting = stack.post(at(0s), plain("d"))
+  stack.move_pointer(at(0s), point(10))
+  stack.move_pointer(at(0s), point(130))
+  stack.dismiss(at(1s), c)
+  expect boxes(stack) == [(a, 0, 40), (b, 48, 60), (waiting, 164, 40)]
+  expect stack.placements().all(placed => not placed.is_hovered)
+}
+
+test "a pointer that's left on a full pile doesn't keep urgent news away" {
+  var stack = Stack.new()
+  (a, b, c) = post_three(edit stack)
+  stack.move_pointer(at(0s), point(10))
+  stack.post(at(1s), plain("can wait"))
+  urgent = stack.post(at(2s), Notice { ..plain("d"), importance: :urgent })
+  expect boxes(stack) == [(a, 0, 40), (b, 48, 60), (c, 116, 40), (urgent, 164, 40)]
+  expect stack.waiting_count() == 1
+}
+
+test "an arrival that the fan has no room for waits until the pointer leaves" {
+  var stack = Stack.new(Shape { max_height: 203 })
+  _ = post_three(edit stack)
+  stack.move_pointer(at(0s), point(10))
+  urgent = stack.post(at(1s), Notice { ..plain("d"), importance: :urgent })
+  expect stack.placements().size == 3 and stack.waiting_count() == 1
+  stack.move_pointer(at(2s), none)
+  expect stack.placements()[0].id == urgent
+}
+
+test "a fan that has been emptied starts again at the edge" {
+  var stack = Stack.new(Shape { max_shown: 1, max_height: 40 })
+  a = stack.post(at(0s), plain("a"))
+  b = stack.post(at(0s), plain("b"))
+  stack.move_pointer(at(0s), point(10))
+  stack.dismiss(at(1s), a)
+  expect boxes(stack) == [(b, 0, 40)]
+  stack.dismiss(at(2s), b)
+  expect not stack.is_fanned_out()
+}
