@@ -13,6 +13,7 @@ import ./core/queue { Queue }
 pub type Notice = notice.Notice
 pub type Importance = notice.Importance
 pub type Lifetime = notice.Lifetime
+pub type Merging = notice.Merging
 pub type Pace = notice.Pace
 pub type Pixels = notice.Pixels
 pub type Extent = notice.Extent
@@ -30,6 +31,8 @@ pub type Point = pile.Point
 pub data Placement {
   id: Id,
   notice: Notice,
+  // How many posts it stands for, which is 1 until a repeat is merged into it.
+  count: Size,
   offset: Pixels,
   // Clip the notice to this, which isn't always its own height.
   height: Extent,
@@ -55,7 +58,8 @@ pub fn Stack.new(shape: Shape = Shape {}, pace: Pace = Pace {}) -> Stack {
   Stack { queue: Queue.new(pace), pile: Pile.new(shape) }
 }
 
-// Adds a notice. Its id will be in exactly one ending.
+// Adds a notice. Its id will be in exactly one ending. If it repeats one that's shown or waiting,
+// it ends at once as merged, and that one's count goes up and its countdown starts again.
 pub fn Stack.post(edit self, now: MonotonicTime, take posted: Notice) -> ignorable Id {
   @pass_time(now)
   id = @queue.post(posted)
@@ -140,6 +144,7 @@ fn Stack.placement(self, slot: Slot) -> Placement {
   Placement {
     id: slot.id,
     notice: entry.notice,
+    count: entry.count,
     offset: slot.offset,
     height: slot.height,
     is_covered: not @is_fanned_out() and slot.id != @pile.slots[0].id,

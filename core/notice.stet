@@ -14,6 +14,9 @@ pub type Importance = low | normal | urgent
 // How long a notice has to be readable before it expires.
 pub type Lifetime = reading_time | exactly(Delay) | until_dismissed
 
+// What makes a notice a repeat of another. With a key, the newer text replaces the older.
+pub type Merging = by_text | by_key(Text) | kept_apart
+
 pub data Notice {
   text: Text,
   // The height that the caller needs to draw it, with its buttons.
@@ -24,6 +27,7 @@ pub data Notice {
   lifetime: Lifetime = :reading_time,
   // A notice that shows progress has no countdown, even at 100, until an update takes this away.
   progress: Percent? = none,
+  merging: Merging = :by_text,
 }
 
 // How fast the user reads.
@@ -34,6 +38,24 @@ pub data Pace {
   per_character: Duration where it >= 0s = 60ms,
   // The time to decide and reach for a button, if it has any.
   to_act: Duration where it >= 0s = 3s,
+}
+
+// A merge mustn't cost the user a button, a warning or time to read, so those have to match too.
+// Two notices that show progress are two jobs, whatever they say.
+pub fn Notice.repeats(self, other: Notice) -> Bool {
+  is_same_news = match @merging {
+    :by_text => @text == other.text
+    :by_key(_) => true
+    :kept_apart => false
+  }
+
+  is_same_news
+    and @merging == other.merging
+    and @importance == other.importance
+    and @buttons == other.buttons
+    and @lifetime == other.lifetime
+    and @progress is none
+    and other.progress is none
 }
 
 // Whether this notice goes ahead of the other, whichever came first. Of two that are as important,

@@ -6,8 +6,9 @@ import ./notice { Delay, Notice, Pace }
 // Stands for one post to one stack. Ids are never reused.
 pub type Id = distinct Int
 
-// Why a notice left. `acted` holds the label of the button.
-pub type Reason = expired | dismissed | acted(Text)
+// Why a notice left. `acted` holds the label of the button, and `merged` the notice that now
+// stands for this one.
+pub type Reason = expired | dismissed | acted(Text) | merged(Id)
 
 pub data Ending { id: Id, notice: Notice, reason: Reason }
 
@@ -16,6 +17,10 @@ pub data Entry {
   notice: Notice,
   // This is none for a notice that doesn't expire.
   time_left: Delay?,
+  // How many posts it stands for.
+  count: Size = 1,
+  // How long it has been read since it took its place in line.
+  time_read: Duration = 0s,
 }
 
 pub type Queue {
@@ -30,7 +35,14 @@ pub fn Queue.new(pace: Pace = Pace {}) -> Queue { Queue { pace } }
 pub fn Queue.post(edit self, take notice: Notice) -> Id {
   id = Id(@posts)
   @posts += 1
-  line_up(edit @entries, Entry { id, time_left: notice.duration(@pace), notice })
+  if @entries.find_where(entry => notice.repeats(entry.notice)) is some(at) {
+    @endings.push(Ending { id, notice, reason: :merged(@entries[at].id) })
+    @entries[at].count += 1
+    @renew(at, notice)
+  } else {
+    line_up(edit @entries, Entry { id, time_left: notice.duration(@pace), notice })
+  }
+
   id
 }
 
@@ -55,7 +67,12 @@ pub fn Queue.read_front(edit self, elapsed: Duration) {
   require elapsed >= 0s
 
   time_left = @entries.first()?.time_left else return
-  if elapsed >= time_left { @end(0, :expired) } else { @entries[0].time_left = time_left - elapsed }
+  if elapsed >= time_left {
+    @end(0, :expired)
+  } else {
+    @entries[0].time_left = time_left - elapsed
+    @entries[0].time_read += elapsed
+  }
 }
 
 pub fn Queue.take_endings(edit self) -> List<Ending> { @endings.take() }
@@ -69,6 +86,22 @@ fn Queue.end(edit self, at: Int, take reason: Reason) {
 
   Entry { id, notice, .. } = @entries.remove(at)
   @endings.push(Ending { id, notice, reason })
+}
+
+// Gives an entry new contents, and all the time that they need. It keeps its place unless it has
+// had a whole turn already, or one that kept coming back would cover the others forever.
+fn Queue.renew(edit self, at: Int, take notice: Notice) {
+  require 0 <= at < @entries.size
+
+  time_left = notice.duration(@pace)
+  has_had_turn = time_left is some(duration) and @entries[at].time_read >= duration
+  if has_had_turn {
+    Entry { id, count, .. } = @entries.remove(at)
+    line_up(edit @entries, Entry { id, notice, time_left, count })
+  } else {
+    @entries[at].notice = notice
+    @entries[at].time_left = time_left
+  }
 }
 
 // Puts an entry behind all of those that it doesn't outrank.

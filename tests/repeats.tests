@@ -1,0 +1,84 @@
+import notices { Notice, Shape, Stack }
+import ./helpers { at, boxes, endings, plain, point }
+
+test "a repeat is counted on the first, whose countdown starts again" {
+  var stack = Stack.new()
+  first = stack.post(at(0s), plain("Saved"))
+  second = stack.post(at(1s), plain("Saved"))
+  third = stack.post(at(3s), plain("Saved"))
+  expect endings(edit stack) == [(second, :merged(first)), (third, :merged(first))]
+  expect stack.placements().map(placed => (placed.id, Int(placed.count))) == [(first, 3)]
+  expect stack.next_expiry() == at(7s)
+  expect not stack.dismiss(at(3s), second)
+}
+
+test "a repeat finds a notice that's waiting" {
+  var stack = Stack.new(Shape { max_shown: 1 })
+  stack.post(at(0s), plain("Other"))
+  first = stack.post(at(0s), plain("Saved"))
+  second = stack.post(at(0s), plain("Saved"))
+  expect endings(edit stack) == [(second, :merged(first))] and stack.waiting_count() == 1
+}
+
+test "a notice that has expired isn't revived" {
+  var stack = Stack.new()
+  first = stack.post(at(0s), plain("Saved"))
+  stack.post(at(4s), plain("Saved"))
+  expect endings(edit stack) == [(first, :expired)] and stack.placements()[0].count == 1
+}
+
+test "a notice that differs in what it says, offers or asks for isn't a repeat" {
+  saved = plain("Saved")
+  different = each(
+    plain("saved"),
+    Notice { ..saved, importance: :urgent },
+    Notice { ..saved, buttons: ["Undo"] },
+    Notice { ..saved, lifetime: :until_dismissed },
+    Notice { ..saved, progress: 5 },
+    Notice { ..saved, merging: :by_key("Saved") },
+    Notice { ..saved, merging: :kept_apart },
+  )
+
+  expect each(not merges(saved, different), not merges(different, saved))
+}
+
+test "progress notices, and those that are kept apart, never merge" {
+  twin = each(Notice { ..plain("a"), progress: 5 }, Notice { ..plain("a"), merging: :kept_apart })
+  expect not merges(twin, twin)
+}
+
+test "notices with the same key merge, and show the newer text" {
+  one = Notice { ..plain("Saved a.txt"), merging: :by_key("saved") }
+  expect not merges(one, Notice { ..one, merging: :by_key("sent") })
+  var stack = Stack.new()
+  id = stack.post(at(0s), one)
+  stack.post(at(0s), Notice { ..one, text: "Saved b.txt", height: 70 })
+  expect boxes(stack) == [(id, 0, 70)] and stack.placements()[0].notice.text == "Saved b.txt"
+}
+
+test "a taller repeat doesn't resize the notice under the pointer" {
+  var stack = Stack.new()
+  id = stack.post(at(0s), plain("Saved"))
+  stack.move_pointer(at(0s), point(30))
+  stack.post(at(1s), Notice { ..plain("Saved"), height: 70 })
+  expect boxes(stack) == [(id, 0, 40)] and stack.placements()[0].count == 2
+}
+
+test "a notice that keeps repeating gives way once it has had its turn" {
+  var stack = Stack.new()
+  chatty = stack.post(at(0s), plain("Saved"))
+  failed = stack.post(at(0s), plain("Failed"))
+  for second in 1..=8 {
+    stack.post(at(second * 1s), plain("Saved"))
+    expect stack.placements()[0].id == if 4 <= second < 8 { failed } else { chatty }
+  }
+
+  expect endings(edit stack).has((failed, :expired)) and stack.placements()[0].count == 9
+}
+
+fn merges(first: Notice, second: Notice) -> Bool {
+  var stack = Stack.new()
+  id = stack.post(at(0s), first)
+  repeat = stack.post(at(0s), second)
+  endings(edit stack) == [(repeat, :merged(id))]
+}
