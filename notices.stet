@@ -27,6 +27,10 @@ pub type Ending = queue.Ending
 pub type Shape = pile.Shape
 pub type Point = pile.Point
 
+// A button is disabled if an update withdrew it while the pile was fanned out. It's kept so that
+// those beside it don't shift.
+pub data Button { label: Text, is_enabled: Bool }
+
 // A notice to draw. Its box is as wide as the pile, and starts `offset` from the pile's edge.
 pub data Placement {
   id: Id,
@@ -39,8 +43,8 @@ pub data Placement {
   // Only the far end of a covered notice shows, so draw it as a blank card.
   is_covered: Bool,
   is_hovered: Bool,
-  // The buttons to draw.
-  buttons: List<Text>,
+  // Draw these, and not the notice's own.
+  buttons: List<Button>,
   // This is as of the latest call, and is none for a notice that doesn't expire.
   time_left: Delay?,
 }
@@ -65,6 +69,16 @@ pub fn Stack.post(edit self, now: MonotonicTime, take posted: Notice) -> ignorab
   id = @queue.post(posted)
   @arrange()
   id
+}
+
+// Replaces a notice's contents, as when an upload advances or finishes. It keeps its id and its
+// count, and its countdown starts again unless only its height is new. An update never merges.
+// Returns false if the notice has ended already, so post any outcome that the user has to see.
+pub fn Stack.update(edit self, now: MonotonicTime, id: Id, take updated: Notice) -> Bool {
+  @pass_time(now)
+  is_live = @queue.update(id, updated)
+  @arrange()
+  is_live
 }
 
 // Ends a notice, whether it's shown or waiting. Returns false if it has ended already.
@@ -149,7 +163,10 @@ fn Stack.placement(self, slot: Slot) -> Placement {
     height: slot.height,
     is_covered: not @is_fanned_out() and slot.id != @pile.slots[0].id,
     is_hovered: @pile.is_hovered(slot),
-    buttons: slot.buttons,
+    buttons: slot.buttons.map(label => Button {
+      label,
+      is_enabled: entry.notice.buttons.has(label),
+    }),
     time_left: entry.time_left,
   }
 }

@@ -58,11 +58,10 @@ pub fn Notice.repeats(self, other: Notice) -> Bool {
     and other.progress is none
 }
 
-// Whether this notice goes ahead of the other, whichever came first. Of two that are as important,
-// one that expires goes ahead of one that doesn't, or a long upload would cover it until the end.
-pub fn Notice.outranks(self, other: Notice) -> Bool {
-  if @importance != other.importance { return Int(@importance) > Int(other.importance) }
-  @expires() and not other.expires()
+// A higher rank goes ahead, whichever came first. Of two notices that are as important, one that
+// expires goes ahead of one that doesn't, or a long upload would cover it until the end.
+pub fn Notice.rank(self) -> Int {
+  2 * Int(@importance) + if @expires() { 1 } else { 0 }
 }
 
 fn Notice.expires(self) -> Bool { @progress is none and @lifetime is not :until_dismissed }

@@ -47,6 +47,20 @@ pub fn Queue.post(edit self, take notice: Notice) -> Id {
 }
 
 // Returns false if the notice has ended already.
+pub fn Queue.update(edit self, id: Id, take notice: Notice) -> Bool {
+  at = @position(id) else return false
+
+  // Measuring a notice again gives the user nothing new to read.
+  if notice == Notice { ..@entries[at].notice, height: notice.height } {
+    @entries[at].notice = notice
+  } else {
+    @renew(at, notice)
+  }
+
+  true
+}
+
+// Returns false if the notice has ended already.
 pub fn Queue.dismiss(edit self, id: Id) -> Bool {
   at = @position(id) else return false
   @end(at, :dismissed)
@@ -88,14 +102,15 @@ fn Queue.end(edit self, at: Int, take reason: Reason) {
   @endings.push(Ending { id, notice, reason })
 }
 
-// Gives an entry new contents, and all the time that they need. It keeps its place unless it has
-// had a whole turn already, or one that kept coming back would cover the others forever.
+// Gives an entry new contents, and all the time that they need. It lines up again if its rank
+// changes, and also once it has had a whole turn, or one that kept coming back would cover the
+// others forever.
 fn Queue.renew(edit self, at: Int, take notice: Notice) {
   require 0 <= at < @entries.size
 
   time_left = notice.duration(@pace)
   has_had_turn = time_left is some(duration) and @entries[at].time_read >= duration
-  if has_had_turn {
+  if has_had_turn or notice.rank() != @entries[at].notice.rank() {
     Entry { id, count, .. } = @entries.remove(at)
     line_up(edit @entries, Entry { id, notice, time_left, count })
   } else {
@@ -104,8 +119,8 @@ fn Queue.renew(edit self, at: Int, take notice: Notice) {
   }
 }
 
-// Puts an entry behind all of those that it doesn't outrank.
+// Puts an entry behind all of those of its own rank or higher.
 fn line_up(edit entries: List<Entry>, take entry: Entry) {
-  ahead = entries.find_last_where(other => not entry.notice.outranks(other.notice))
+  ahead = entries.find_last_where(other => other.notice.rank() >= entry.notice.rank())
   entries.insert(if ahead is some(at) { at + 1 } else { 0 }, entry)
 }

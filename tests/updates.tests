@@ -1,0 +1,59 @@
+import notices { Button, Notice, Percent, Stack }
+import ./helpers { at, boxes, endings, plain, point }
+
+fn uploading(progress: Percent) -> Notice {
+  Notice { ..plain("Uploading"), buttons: ["Cancel"], progress }
+}
+
+test "progress is updated in place, and the countdown starts when the job is done" {
+  var stack = Stack.new()
+  first = stack.post(at(0s), uploading(0))
+  second = stack.post(at(0s), uploading(0))
+  expect stack.update(at(1h), first, uploading(50))
+  expect boxes(stack) == [(first, 0, 40), (second, 8, 40)] and stack.next_expiry() is none
+  expect stack.placements()[0].notice.progress == 50
+  expect stack.update(at(2h), first, plain("Uploaded"))
+  expect boxes(stack) == [(first, 0, 40), (second, 8, 40)] and stack.next_expiry() == at(2h + 4s)
+  expect endings(edit stack).is_empty()
+}
+
+test "a job that finishes passes those that haven't, but doesn't cover what's being read" {
+  var stack = Stack.new()
+  slow = stack.post(at(0s), uploading(0))
+  quick = stack.post(at(0s), uploading(0))
+  saved = stack.post(at(0s), plain("Saved"))
+  expect stack.update(at(1s), quick, plain("Uploaded"))
+  expect stack.placements().map(placed => placed.id) == [saved, quick, slow]
+}
+
+test "new text restarts the countdown, and a new height doesn't" {
+  var stack = Stack.new()
+  id = stack.post(at(0s), plain("a"))
+  expect stack.update(at(1s), id, Notice { ..plain("a"), height: 70 })
+  expect boxes(stack) == [(id, 0, 70)] and stack.next_expiry() == at(4s)
+  expect stack.update(at(2s), id, plain("b"))
+  expect stack.next_expiry() == at(6s)
+}
+
+test "an update doesn't revive a notice that the user closed" {
+  var stack = Stack.new()
+  id = stack.post(at(0s), uploading(0))
+  stack.dismiss(at(1s), id)
+  expect not stack.update(at(2s), id, uploading(50))
+  expect boxes(stack).is_empty() and endings(edit stack) == [(id, :dismissed)]
+}
+
+test "Cancel doesn't turn into Delete under the pointer" {
+  var stack = Stack.new()
+  id = stack.post(at(0s), uploading(99))
+  stack.move_pointer(at(0s), point(30))
+  done = Notice { ..plain("Uploaded"), height: 70, buttons: ["Delete"] }
+  expect stack.update(at(1s), id, done)
+  expect boxes(stack) == [(id, 0, 40)] and stack.placements()[0].notice == done
+  expect stack.placements()[0].buttons == [Button { label: "Cancel", is_enabled: false }]
+  expect not stack.act(at(1s), id, "Cancel")
+
+  stack.move_pointer(at(2s), none)
+  expect boxes(stack) == [(id, 0, 70)]
+  expect stack.placements()[0].buttons == [Button { label: "Delete", is_enabled: true }]
+}
