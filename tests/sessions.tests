@@ -1,0 +1,279 @@
+// Plays generated sessions through the public calls. A watcher keeps its own books from what was
+// posted and what was drawn, and holds the stack to the rules in NOTES.md after every step.
+import notices { Id, Importance, Lifetime, Merging, Notice, Placement, Point, Reason, Shape, Stack }
+import random
+import ./helpers { at, endings }
+
+// Every number here picks from a few choices, so that steps often meet.
+type Action =
+  | post(u16)
+  | update(u8, u16)
+  | dismiss(u8)
+  | act(u8)
+  | point_at(u8)
+  | leave
+  | set_visible(Bool)
+  | resize(u8)
+  | advance
+
+data Step { delay: u8, action: Action }
+
+const delays: List<Duration> = [0s, 0s, 1us, 500ms, 1s, 1s, 2s, 1h, -1s]
+
+fn notice_from(number: u16) -> Notice {
+  var rng = random.new(number)
+  lifetimes: List<Lifetime> = [:exactly(2s), :reading_time, :reading_time, :until_dismissed]
+  mergings: List<Merging> = [:by_text, :by_text, :by_key("k"), :kept_apart]
+  Notice {
+    text: ["a", "bb"][rng.below(2)],
+    height: [3, 40, 40, 70][rng.below(4)],
+    importance: [Importance.low, :normal, :normal, :urgent][rng.below(4)],
+    buttons: if rng.below(4) == 0 { ["Undo"] } else { [] },
+    lifetime: lifetimes[rng.below(4)],
+    progress: if rng.below(8) == 0 { 50 } else { none },
+    merging: mergings[rng.below(4)],
+  }
+}
+
+fn shape_from(number: u8) -> Shape {
+  Shape {
+    width: [360, 360, 100][number % 3],
+    max_height: [600, 140, 50, 600][number % 4],
+    max_shown: [3, 3, 1, 2, 9][number % 5],
+    gap: [8, 0][number / 64 % 2],
+    peek: [8, 50][number / 128],
+  }
+}
+
+data Live { id: Id, notice: Notice, count: Int = 1, time_read: Duration = 0s }
+
+fn Live.time_left(self) -> Duration? {
+  if @notice.progress is not none { return none }
+  needed = match @notice.lifetime {
+    :until_dismissed => return none
+    :exactly(time) => time
+    :reading_time => 2s + 60ms * @notice.text.size + 3240ms * @notice.buttons.size
+  }
+
+  needed - @time_read
+}
+
+type Watcher {
+  stack: Stack = Stack.new(),
+  shape: Shape = Shape {},
+  pointer: Point? = none,
+  is_visible: Bool = true,
+  now: Duration = 0s,
+  posted: List<Id> = [],
+  live: List<Live> = [],
+  // The endings that this step should report.
+  due: List<(Id, Reason)> = [],
+}
+
+fn Watcher.is_under_pointer(self, placed: Placement) -> Bool {
+  @pointer is some(point)
+    and 0 <= point.x < @shape.width
+    and placed.offset <= point.y < placed.offset + placed.height
+}
+
+fn Watcher.end(edit self, id: Id, take reason: Reason) {
+  @live.retain(each_live => each_live.id != id)
+  @due.push((id, reason))
+}
+
+// Counts time only against what the user could have been reading.
+fn Watcher.wait(edit self, delay: Duration) {
+  if delay <= 0s { return }
+  @now += delay
+  if not @is_visible or @stack.is_fanned_out() { return }
+  for placed in @stack.placements() {
+    if placed.is_covered or @is_under_pointer(placed) { continue }
+    index = @live.find_where(live => live.id == placed.id) else panic("it's shown, so it's live")
+    @live[index].time_read += delay
+    if @live[index].time_left() is some(left) and left <= 0s { @end(placed.id, :expired) }
+  }
+}
+
+fn is_repeat(a: Notice, b: Notice) -> Bool {
+  text = if a.merging is :by_key(_) { b.text } else { a.text }
+  a.merging is not :kept_apart
+    and a.progress is none
+    and b == Notice { ..a, text, height: b.height }
+}
+
+fn Watcher.post(edit self, now: MonotonicTime, notice: Notice) {
+  id = @stack.post(now, notice)
+  expect not @posted.has(id)
+  @posted.push(id)
+  if not @live.any(live => is_repeat(notice, live.notice)) {
+    @live.push(Live { id, notice })
+    return
+  }
+
+  // Updates can leave several alike, and the repeat may go to any of them.
+  var preview = copy @stack
+  reported = endings(edit preview)
+  :merged(into) = reported[reported.size - 1].1 else panic("a repeat wasn't merged")
+  edit first = @live.first_where(live => live.id == into) else panic("merged into nothing")
+  expect is_repeat(notice, first.notice)
+  first = Live { id: into, notice, count: first.count + 1 }
+  @due.push((id, :merged(into)))
+}
+
+// Picks one of the latest posts, whether or not it has ended.
+fn Watcher.pick(self, number: u8) -> Id {
+  if @posted.is_empty() {
+    Id(-1)
+  } else {
+    @posted[@posted.size - 1 - number % min(@posted.size, 8)]
+  }
+}
+
+fn Watcher.perform(edit self, now: MonotonicTime, action: Action) {
+  match action {
+    :post(number) => @post(now, notice_from(number))
+    :update(pick, number) => {
+      id = @pick(pick)
+      notice = notice_from(number)
+      expect @stack.update(now, id, notice) == @live.any(live => live.id == id)
+      if edit @live.first_where(live => live.id == id) is some(live) {
+        if Notice { ..notice, height: live.notice.height } != live.notice { live.time_read = 0s }
+        live.notice = notice
+      }
+    }
+    :dismiss(pick) => {
+      id = @pick(pick)
+      is_live = @live.any(live => live.id == id)
+      expect @stack.dismiss(now, id) == is_live
+      if is_live { @end(id, :dismissed) }
+    }
+    :act(pick) => {
+      id = @pick(pick)
+      can_undo = @live.any(live => live.id == id and live.notice.buttons.has("Undo"))
+      expect @stack.act(now, id, "Undo") == can_undo
+      if can_undo { @end(id, :acted("Undo")) }
+    }
+    :point_at(y) => {
+      @pointer = Point { x: 180, y: Int(y) - 4 }
+      @stack.move_pointer(now, @pointer)
+    }
+    :leave => {
+      @pointer = none
+      @stack.move_pointer(now, none)
+    }
+    :set_visible(is_visible) => {
+      @is_visible = is_visible
+      @stack.set_visible(now, is_visible)
+    }
+    :resize(number) => {
+      @shape = shape_from(number)
+      @stack.set_shape(now, @shape)
+    }
+    :advance => @stack.advance(now)
+  }
+}
+
+fn Watcher.check_books(edit self) {
+  expect endings(edit @stack) == @due.take()
+  shown = @stack.placements()
+  expect shown.size + @stack.waiting_count() == @live.size and shown.is_empty() == @live.is_empty()
+  expect Set.of(shown.map(placed => placed.id)).size == shown.size
+  for placed in shown {
+    live = @live.first_where(live => live.id == placed.id) else panic("an ended notice is shown")
+    expect placed.notice == live.notice and placed.count == live.count
+    expect placed.time_left == live.time_left()
+    expect placed.buttons.all(button => button.is_enabled == live.notice.buttons.has(button.label))
+  }
+}
+
+fn Watcher.check_layout(self) {
+  shown = @stack.placements()
+  expect shown.all(placed => placed.is_hovered == @is_under_pointer(placed))
+  if @stack.is_fanned_out() {
+    expect @pointer is not none and shown.all(placed => not placed.is_covered)
+    for i in 1..shown.size {
+      expect shown[i - 1].offset + shown[i - 1].height <= shown[i].offset
+    }
+  } else if shown.first() is some(front) {
+    expect front.offset == 0 and front.height == front.notice.height and not front.is_covered
+    expect front.buttons.map(button => button.label) == front.notice.buttons
+    expect @live.all(live => Int(live.notice.importance) <= Int(front.notice.importance))
+    expect shown.size <= @shape.max_shown and shown.all(placed => not placed.is_hovered)
+    for placed in shown[1..] {
+      expect placed.is_covered and placed.offset + placed.height <= @shape.max_height
+    }
+  }
+}
+
+// Whatever the pointer is on now, if the user could see its face before, hasn't moved.
+fn Watcher.check_aim(self, before: [Placement]) {
+  for aimed in before {
+    if aimed.is_covered or not @is_under_pointer(aimed) { continue }
+    if not @live.any(live => live.id == aimed.id) { continue }
+    shown = @stack.placements()
+    placed = shown.first_where(placed => placed.id == aimed.id) else panic("it was taken away")
+    expect placed.offset == aimed.offset and placed.height == aimed.height and placed.is_hovered
+    expect placed.buttons.map(button => button.label) == aimed.buttons.map(button => button.label)
+  }
+}
+
+fn Watcher.play(edit self, step: Step) {
+  before = @stack.placements()
+  delay = delays[step.delay % delays.size]
+  now = at(@now + delay)
+  @wait(delay)
+  @perform(now, step.action)
+  @check_books()
+  @check_layout()
+  @check_aim(before)
+}
+
+// Once the user looks on and closes only what asks to be closed, everything ends.
+fn Watcher.finish(edit self) {
+  @play(Step { delay: 0, action: :leave })
+  @play(Step { delay: 0, action: :set_visible(true) })
+  for _ in 0..@live.size {
+    front = @stack.placements()[0]
+    if front.time_left is some(left) {
+      expect @stack.next_expiry() == at(@now + left)
+      @wait(left)
+      @stack.advance(at(@now))
+    } else {
+      expect @stack.next_expiry() is none and @stack.dismiss(at(@now), front.id)
+      @end(front.id, :dismissed)
+    }
+
+    @check_books()
+  }
+
+  expect @live.is_empty()
+}
+
+fn play_session(steps: [Step]) {
+  var watcher = Watcher {}
+  watcher.stack.advance(at(0s))
+  for step in steps { watcher.play(step) }
+  watcher.finish()
+}
+
+test "the rules hold in any session" (steps: List<Step>) { play_session(steps) }
+
+test "the rules hold in long, busy sessions" (seed: u64) {
+  var rng = random.new(seed)
+  play_session(List.filled_by(400, _ => {
+    number = u8(rng.below(256))
+    action: Action = match rng.below(20) {
+      0..=5 => :post(u16(rng.below(24)))
+      6..=7 => :update(number, u16(rng.below(24)))
+      8..=9 => :dismiss(number)
+      10 => :act(number)
+      11..=14 => :point_at(number / 2)
+      15 => :leave
+      16 => :set_visible(number >= 64)
+      17 => :resize(number)
+      else => :advance
+    }
+
+    Step { delay: u8(rng.below(256)), action }
+  }))
+}
