@@ -28,11 +28,44 @@ pub type Queue {
   pub readonly entries: List<Entry> = [],
   pub readonly endings: List<Ending> = [],
   pub readonly posts: Size = 0,
+  // Every ending that has been handed to the caller.
+  pub readonly collected: ProofOnly<List<Ending>> = proof_only([]),
+}
+  // Each notice that was posted is either still here or has just one ending, and no other has any.
+  claim every id: Id {
+    @entries.count(entry => entry.id == id)
+        + @endings.count(ending => ending.id == id)
+        + @collected.count(ending => ending.id == id)
+      == if 0 <= Int(id) < @posts { 1 } else { 0 }
+  }
+
+  claim is_in_order(@entries)
+
+  // Nothing is more important than the notice in front.
+  claim every entry in @entries {
+    Int(entry.notice.importance) <= Int(@entries[0].notice.importance)
+  }
+
+spec fn is_in_order(entries: [Entry]) -> Bool {
+  every j in 0..entries.size {
+    every i in 0..j { entries[i].notice.rank() >= entries[j].notice.rank() }
+  }
 }
 
 pub fn Queue.new(pace: Pace = Pace {}) -> Queue { Queue { pace } }
 
 pub fn Queue.post(edit self, take notice: Notice) -> Id {
+  claim Int(result) == old @posts and @posts == old @posts + 1
+
+  // A repeat is merged into one that it repeats, whose count goes up, and nothing else is merged.
+  claim if (old @entries).first_where(entry => (old notice).repeats(entry.notice)) is some(first) {
+    @endings
+        == old @endings + [Ending { id: result, notice: old notice, reason: :merged(first.id) }]
+      and @entries.any(entry => entry.id == first.id and entry.count == first.count + 1)
+  } else {
+    @endings == old @endings and @entries.any(entry => entry.id == result and entry.count == 1)
+  }
+
   id = Id(@posts)
   @posts += 1
   if @entries.find_where(entry => notice.repeats(entry.notice)) is some(at) {
@@ -62,6 +95,9 @@ pub fn Queue.update(edit self, id: Id, take notice: Notice) -> Bool {
 
 // Returns false if the notice has ended already.
 pub fn Queue.dismiss(edit self, id: Id) -> Bool {
+  claim result == (old @entries).any(entry => entry.id == id)
+  claim if result { @has_just_ended(old self, id, :dismissed) } else { identical(self, old self) }
+
   at = @position(id) else return false
   @end(at, :dismissed)
   true
@@ -69,6 +105,13 @@ pub fn Queue.dismiss(edit self, id: Id) -> Bool {
 
 // Returns false if the notice has ended already, or has no such button.
 pub fn Queue.act(edit self, id: Id, label: Str) -> Bool {
+  claim result == ((old self).get(id) is some(entry) and entry.notice.buttons.has(label))
+  claim if result {
+    @has_just_ended(old self, id, :acted(label))
+  } else {
+    identical(self, old self)
+  }
+
   at = @position(id) else return false
   if not @entries[at].notice.buttons.has(label) { return false }
   @end(at, :acted(label))
@@ -89,7 +132,12 @@ pub fn Queue.read_front(edit self, elapsed: Duration) {
   }
 }
 
-pub fn Queue.take_endings(edit self) -> List<Ending> { @endings.take() }
+pub fn Queue.take_endings(edit self) -> List<Ending> {
+  claim result == old @endings and @endings.is_empty() and @collected == old @collected + result
+
+  @collected = proof_only(@collected + @endings)
+  @endings.take()
+}
 
 pub fn Queue.get(self, id: Id) -> read Entry? { @entries.first_where(entry => entry.id == id) }
 
@@ -117,6 +165,14 @@ fn Queue.renew(edit self, at: Int, take notice: Notice) {
     @entries[at].notice = notice
     @entries[at].time_left = time_left
   }
+}
+
+// Whether the only new ending since `before` is that one.
+spec fn Queue.has_just_ended(self, before: Queue, id: Id, reason: Reason) -> Bool {
+  @endings.last() is some(last)
+    and last.id == id
+    and last.reason == reason
+    and @endings[..@endings.size - 1] == before.endings
 }
 
 // Puts an entry behind all of those of its own rank or higher.
