@@ -32,6 +32,42 @@ pub type Pile {
   // leaves, so that closing the last in line doesn't fold the rest away.
   pub readonly reach: Pixels? = none,
 }
+  // The pointer is never on a notice without the pile being fanned out.
+  claim every slot in @slots {
+    if is_under(@pointer, @shape, slot) { @reach is not none }
+  }
+
+  // In a fan, no notice is on top of another.
+  claim if @reach is some(reach) {
+    are_apart(@slots) and every slot in @slots { slot.end() <= reach }
+  }
+
+pub spec fn is_under(pointer: Point?, shape: Shape, slot: Slot) -> Bool {
+  pointer is some(point)
+    and 0 <= point.x < shape.width
+    and slot.offset <= point.y < slot.offset + slot.height
+}
+
+spec fn are_apart(slots: [Slot]) -> Bool {
+  every j in 0..slots.size {
+    every i in 0..j { slots[i].offset + slots[i].height <= slots[j].offset }
+  }
+}
+
+// Whether a slot is at the edge, with all of the entry's height and buttons.
+pub spec fn is_front_for(slot: Slot, entry: Entry) -> Bool {
+  slot.id == entry.id
+    and slot.offset == 0
+    and slot.height == entry.notice.height
+    and slot.buttons == entry.notice.buttons
+}
+
+// Whether the pile shows only these entries, and has the first in front unless it's fanned out.
+pub spec fn Pile.shows(self, entries: [Entry]) -> Bool {
+  (every slot in @slots { entries.any(entry => entry.id == slot.id) })
+    and @slots.is_empty() == entries.is_empty()
+    and (@reach is not none or entries.is_empty() or is_front_for(@slots[0], entries[0]))
+}
 
 pub fn Pile.new(shape: Shape) -> Pile { Pile { shape } }
 
@@ -46,6 +82,18 @@ pub fn Pile.is_hovered(self, slot: Slot) -> Bool {
 // that the pointer is heading for as well as the one that it's on, and a double click can't hit two
 // notices.
 pub fn Pile.arrange(edit self, entries: [Entry], shape: Shape, pointer: Point?) {
+  claim @shape == shape and @pointer == pointer and @shows(entries)
+
+  // While the pointer is on any notice of the fan, all of them stay as they are.
+  claim if old @reach is not none and (old @slots).any(slot => is_under(pointer, shape, slot)) {
+    every slot in old @slots {
+      if entries.any(entry => entry.id == slot.id) { @slots.has(slot) }
+    }
+  }
+
+  // Fanning out leaves the front notice where it is in the pile.
+  claim if old @reach is none and not entries.is_empty() { is_front_for(@slots[0], entries[0]) }
+
   spread = spread_out(entries, shape)
   if @reach is some(reach) and is_over(pointer, shape, 0, reach) {
     var slots = @slots.filter(slot => entries.any(entry => entry.id == slot.id))
