@@ -6,9 +6,11 @@
 
 pub module
 
+part rules
+
 import ./core/notice
-import ./core/pile { Pile, Slot }
-import ./core/queue { Queue }
+import ./core/pile { Pile, Slot, is_under }
+import ./core/queue { Entry, Queue }
 
 pub type Notice = notice.Notice
 pub type Importance = notice.Importance
@@ -56,15 +58,43 @@ pub type Stack {
   now: MonotonicTime = MonotonicTime.distant_past(),
   is_visible: Bool = true,
 }
+  claim every pub method {
+    if (old self).is_arranged() { @is_arranged() }
+  }
+
+  claim every pub method except [take_endings] {
+    if (old self).is_arranged() {
+      counts_only_reading(old self, self)
+        and expires_only_when_read(old self, self)
+        and holds_aim(old self, self)
+    }
+  }
+
+  // Only a post or an update can start a countdown afresh.
+  claim every pub method except [post, update, take_endings] {
+    if (old self).is_arranged() {
+      every entry in @queue.entries { has_counted_on(old self, self, entry) }
+    }
+  }
+
+  claim every pub method except [post] { @queue.posts == old @queue.posts }
+  claim every pub method except [take_endings] { @queue.continues(old @queue) }
+  claim every pub method except [move_pointer] { @pile.pointer == old @pile.pointer }
+  claim every pub method except [set_visible] { @is_visible == old @is_visible }
 
 // Makes an empty stack, in a window that's visible.
 pub fn Stack.new(shape: Shape = Shape {}, pace: Pace = Pace {}) -> Stack {
+  claim result.is_arranged() and result.queue.posts == 0
+
   Stack { queue: Queue.new(pace), pile: Pile.new(shape) }
 }
 
 // Adds a notice. Its id will be in exactly one ending. If it repeats one that's shown or waiting,
 // it ends at once as merged, and that one's count goes up and its countdown starts again.
 pub fn Stack.post(edit self, now: MonotonicTime, take posted: Notice) -> ignorable Id {
+  claim @now == max(old @now, now)
+  claim Int(result) == old @queue.posts and @queue.posts == old @queue.posts + 1
+
   @pass_time(now)
   id = @queue.post(posted)
   @arrange()
@@ -75,6 +105,8 @@ pub fn Stack.post(edit self, now: MonotonicTime, take posted: Notice) -> ignorab
 // count, and its countdown starts again unless only its height is new. An update never merges.
 // Returns false if the notice has ended already, so post any outcome that the user has to see.
 pub fn Stack.update(edit self, now: MonotonicTime, id: Id, take updated: Notice) -> Bool {
+  claim @now == max(old @now, now)
+
   @pass_time(now)
   is_live = @queue.update(id, updated)
   @arrange()
@@ -83,6 +115,8 @@ pub fn Stack.update(edit self, now: MonotonicTime, id: Id, take updated: Notice)
 
 // Ends a notice, whether it's shown or waiting. Returns false if it has ended already.
 pub fn Stack.dismiss(edit self, now: MonotonicTime, id: Id) -> ignorable Bool {
+  claim @now == max(old @now, now)
+
   @pass_time(now)
   has_ended = @queue.dismiss(id)
   @arrange()
@@ -92,6 +126,8 @@ pub fn Stack.dismiss(edit self, now: MonotonicTime, id: Id) -> ignorable Bool {
 // Ends a notice because one of its buttons was pressed. Returns false if it has ended already, or
 // has no such button. Do the button's work when its ending comes, so that it's done only once.
 pub fn Stack.act(edit self, now: MonotonicTime, id: Id, label: Str) -> ignorable Bool {
+  claim @now == max(old @now, now)
+
   @pass_time(now)
   has_ended = @queue.act(id, label)
   @arrange()
@@ -100,18 +136,25 @@ pub fn Stack.act(edit self, now: MonotonicTime, id: Id, label: Str) -> ignorable
 
 // Says that time has passed and nothing else has happened.
 pub fn Stack.advance(edit self, now: MonotonicTime) {
+  claim @now == max(old @now, now)
+
   @pass_time(now)
   @arrange()
 }
 
 // Says where the pointer is, or with none, that it has left the window or a finger has lifted.
 pub fn Stack.move_pointer(edit self, now: MonotonicTime, pointer: Point?) {
+  claim @now == max(old @now, now) and @pile.pointer == pointer
+  claim if (old self).is_arranged() { keeps_front(old self, self) }
+
   @pass_time(now)
   @pile.arrange(@queue.entries, @pile.shape, pointer)
 }
 
 // Says whether the user can see the window. No countdown runs while they can't.
 pub fn Stack.set_visible(edit self, now: MonotonicTime, is_visible: Bool) {
+  claim @now == max(old @now, now) and @is_visible == is_visible
+
   @pass_time(now)
   @is_visible = is_visible
   @arrange()
@@ -119,13 +162,20 @@ pub fn Stack.set_visible(edit self, now: MonotonicTime, is_visible: Bool) {
 
 // Changes the pile's measurements, as when the window is resized.
 pub fn Stack.set_shape(edit self, now: MonotonicTime, shape: Shape) {
+  claim @now == max(old @now, now)
+
   @pass_time(now)
   @pile.arrange(@queue.entries, shape, @pile.pointer)
 }
 
 // Returns the notices to draw, nearest the edge first. Paint them in reverse, so that the front one
 // ends up on top.
-pub fn Stack.placements(self) -> List<Placement> { @pile.slots.map(slot => @placement(slot)) }
+pub fn Stack.placements(self) -> List<Placement> {
+  claim result.size == @pile.slots.size
+  claim every i, placed in result { is_drawn_as(@pile.slots[i], placed) }
+
+  @pile.slots.map(slot => @placement(slot))
+}
 
 pub fn Stack.is_fanned_out(self) -> Bool { @pile.is_fanned_out() }
 
@@ -133,7 +183,15 @@ pub fn Stack.is_fanned_out(self) -> Bool { @pile.is_fanned_out() }
 pub fn Stack.waiting_count(self) -> Size { @queue.entries.size - @pile.slots.size }
 
 // Returns the endings since this was last called, oldest first.
-pub fn Stack.take_endings(edit self) -> List<Ending> { @queue.take_endings() }
+pub fn Stack.take_endings(edit self) -> List<Ending> {
+  claim result == old @queue.endings
+    and @queue.endings.is_empty()
+    and @queue.collected == old @queue.collected + result
+  claim @queue.entries == old @queue.entries
+    and identical(self, Stack { ..old self, queue: @queue })
+
+  @queue.take_endings()
+}
 
 // Returns when to call `advance` if nothing else happens first, or none if no countdown is running.
 pub fn Stack.next_expiry(self) -> MonotonicTime? {
@@ -146,6 +204,19 @@ fn Stack.is_counting(self) -> Bool { @is_visible and not @is_fanned_out() }
 
 // Events from different sources can arrive out of order, so a time that's past means "no later".
 fn Stack.pass_time(edit self, now: MonotonicTime) {
+  claim identical(self, Stack { ..old self, queue: @queue, now: max(old @now, now) })
+  claim @queue.continues(old @queue) and @queue.posts == old @queue.posts
+  claim if (old self).is_arranged() {
+    expires_only_when_read(old self, self)
+      and every entry in @queue.entries { has_counted_on(old self, self, entry) }
+  }
+
+  claim if (old @queue.entries).first() is some(front)
+      and @queue.entries.any(entry => entry.id == front.id) {
+    @queue.entries[0].id == front.id and @queue.entries[0].notice == front.notice
+  }
+
+  proof queue.entries_are_live(@queue)
   if now <= @now { return }
   if @is_counting() { @queue.read_front(now - @now) }
   @now = now

@@ -64,7 +64,7 @@ pub fn Notice.rank(self) -> Int {
   2 * Int(@importance) + if @expires() { 1 } else { 0 }
 }
 
-fn Notice.expires(self) -> Bool { @progress is none and @lifetime is not :until_dismissed }
+pub fn Notice.expires(self) -> Bool { @progress is none and @lifetime is not :until_dismissed }
 
 // Returns how long the notice has to be readable, or none if it doesn't expire.
 pub fn Notice.duration(self, pace: Pace) -> Delay? {

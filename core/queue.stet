@@ -40,11 +40,46 @@ pub type Queue {
   }
 
   claim is_in_order(@entries)
+  claim every entry in @entries { (entry.time_left is not none) == entry.notice.expires() }
 
   // Nothing is more important than the notice in front.
   claim every entry in @entries {
     Int(entry.notice.importance) <= Int(@entries[0].notice.importance)
   }
+
+  claim every pub method except [take_endings] { @continues(old self) }
+
+  // Only reading runs a countdown down, or makes a notice expire.
+  claim every pub method except [read_front, take_endings] {
+    (every entry in @entries {
+      entry.time_left == entry.notice.duration(@pace)
+        or (old @entries).any(
+          earlier => earlier.id == entry.id and earlier.time_left == entry.time_left
+        )
+    }) and every id: Id { @has_expired(id) == (old self).has_expired(id) }
+  }
+
+// Whether this still has the earlier queue's pace, and all of its endings.
+pub spec fn Queue.continues(self, earlier: Queue) -> Bool {
+  @pace == earlier.pace
+    and @collected == earlier.collected
+    and @endings.starts_with(earlier.endings)
+}
+
+pub spec fn Queue.has_expired(self, id: Id) -> Bool {
+  @endings.any(ending => ending.id == id and ending.reason == :expired)
+}
+
+// No entry has an ending, and the front one isn't in line a second time.
+pub proof fn entries_are_live(queue: Queue) {
+  claim every entry in queue.entries { not queue.has_expired(entry.id) }
+  claim every i in 1..queue.entries.size { queue.entries[i].id != queue.entries[0].id }
+
+  prove every entry in queue.entries {
+    queue.entries.count(other => other.id == entry.id) == 1
+      and queue.endings.count(ending => ending.id == entry.id) == 0
+  }
+}
 
 spec fn is_in_order(entries: [Entry]) -> Bool {
   every j in 0..entries.size {

@@ -1,0 +1,75 @@
+// The terms that a Stack's claims are written in. Most compare a stack before and after one call.
+
+part of notices
+
+spec fn Stack.is_arranged(self) -> Bool { @pile.shows(@queue.entries) }
+
+// Whether the user can read a notice: it's drawn in front, in a visible window, and the pointer
+// isn't holding the pile open.
+spec fn Stack.is_readable(self, id: Id) -> Bool {
+  @is_visible
+    and @pile.reach is none
+    and @pile.slots.first() is some(front)
+    and front.id == id
+    and not is_under(@pile.pointer, @pile.shape, front)
+}
+
+// How long a notice was readable between two calls.
+spec fn time_read(before: Stack, after: Stack, id: Id) -> Duration {
+  if before.is_readable(id) { after.now - before.now } else { 0s }
+}
+
+// Whether an entry's countdown went down by just the time that it was readable.
+spec fn has_counted_on(before: Stack, after: Stack, entry: Entry) -> Bool {
+  any earlier in before.queue.entries {
+    earlier.id == entry.id
+      and if earlier.time_left is some(left) {
+        entry.time_left == left - time_read(before, after, entry.id)
+      } else {
+        entry.time_left is none
+      }
+  }
+}
+
+// Each countdown has either done that, or started afresh with all of its time.
+spec fn counts_only_reading(before: Stack, after: Stack) -> Bool {
+  every entry in after.queue.entries {
+    has_counted_on(before, after, entry)
+      or entry.time_left == entry.notice.duration(after.queue.pace)
+  }
+}
+
+// A notice expires exactly when it has been readable for all the time that it had left.
+spec fn expires_only_when_read(before: Stack, after: Stack) -> Bool {
+  every entry in before.queue.entries {
+    after.queue.has_expired(entry.id)
+      == (entry.time_left is some(left) and left <= time_read(before, after, entry.id))
+  }
+}
+
+// The notice under the pointer keeps its box and its buttons, unless it has itself ended.
+spec fn holds_aim(before: Stack, after: Stack) -> Bool {
+  every slot in before.pile.slots {
+    if before.pile.reach is not none
+        and is_under(after.pile.pointer, after.pile.shape, slot)
+        and after.queue.entries.any(entry => entry.id == slot.id) {
+      after.pile.slots.has(slot)
+    }
+  }
+}
+
+// Fanning out doesn't move the front notice, which is the only one whose buttons were showing.
+spec fn keeps_front(before: Stack, after: Stack) -> Bool {
+  if before.pile.reach is none
+      and before.pile.slots.first() is some(front)
+      and after.queue.entries.any(entry => entry.id == front.id) {
+    after.pile.slots.first() == front
+  }
+}
+
+spec fn is_drawn_as(slot: Slot, placed: Placement) -> Bool {
+  placed.id == slot.id
+    and placed.offset == slot.offset
+    and placed.height == slot.height
+    and placed.buttons.map(button => button.label) == slot.buttons
+}
