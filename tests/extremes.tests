@@ -1,0 +1,45 @@
+import notices { Notice, Pace, Point, Shape, Stack }
+import ./helpers { at, endings, plain, point }
+
+test "any measurements, pace and times are accepted" (
+  shape: Shape,
+  pace: Pace,
+  events: List<(MonotonicTime, Notice, Point?)>,
+) {
+  var stack = Stack.new(shape, pace)
+  ids = events.map(((now, notice, pointer)) => {
+    stack.move_pointer(now, pointer)
+    id = stack.post(now, notice)
+    expect not stack.placements().is_empty()
+    id
+  })
+
+  for id in ids { stack.dismiss(MonotonicTime.distant_future(), id) }
+  expect endings(edit stack).map(((id, _)) => Int(id)).sorted() == ids.map(id => Int(id))
+}
+
+test "the largest measurements don't overflow" {
+  most = 0x7fff_ffff
+  var stack = Stack.new(Shape {
+    max_height: most,
+    max_shown: Int.max_value(),
+    gap: each(0, most),
+    peek: most,
+  })
+
+  for text in ["a", "b", "c"] { stack.post(at(0s), Notice { text, height: most / 2 }) }
+  stack.move_pointer(at(0s), point(0))
+  stack.post(at(0s), Notice { text: "d", height: most, importance: :urgent })
+  expect stack.placements().all(placed => placed.offset + placed.height <= most)
+}
+
+test "a flood of notices drains in order, and each gets all of its time" {
+  var stack = Stack.new()
+  ids = List.filled_by(2000, i => stack.post(at(0s), plain("Couldn't upload photo {i}")))
+  expect stack.waiting_count() == 1997
+  for i, id in ids {
+    expect stack.next_expiry() == at(4s * (i + 1))
+    stack.advance(at(4s * (i + 1)))
+    expect endings(edit stack) == [(id, :expired)]
+  }
+}
