@@ -17,4 +17,27 @@
 4. The notice under my pointer stays put, with the same buttons, whatever arrives, leaves or changes.
 5. Fanning out doesn't move the notice that I was aiming at, and leaves no notice on top of another.
 6. A repeat is counted on the notice that it repeats, and nothing else is ever merged.
-7. A less important notice never keeps a more important one from the front.
+7. Unless I'm holding the pile open, a less important notice is never in front of a more important one.
+
+## Other rules
+- One call expires at most one notice. The next one's countdown starts at that call, however late it
+  came, since it hadn't been drawn in front before.
+- A time that's earlier than one already given counts as no time passing.
+- Time passes before a call's event does, so a button that's pressed after the expiry does nothing.
+- A repeat or an update starts the countdown again, unless the update changes only the height.
+- A notice whose countdown starts again after it has been read for its whole time goes behind its
+  equals, so that it can't cover them forever. So does one whose importance changes, or that starts
+  or stops being one that expires.
+- A notice that doesn't expire covers the less important ones until it's closed or updated.
+- Progress notices never merge, and an update never causes a merge.
+- Only as many notices are shown as would fit in `max_height` when fanned out. One that's taller than
+  that is shown alone, and a small one never jumps ahead of one that doesn't fit.
+- A covered notice shows a blank strip with no buttons. Pointing at a strip fans the pile out from
+  the front notice, so the strip's own notice moves to its place in the fan.
+- An open fan takes in any notice that a closed pile would show, even past `max_shown`, if it fits at
+  the far end. Otherwise that notice waits until the pointer leaves, however important it is.
+- The fan stays open over its gaps and holes. Once its last notice has ended, it starts again at the
+  edge, so a waiting notice can then appear under the pointer.
+- A new shape doesn't move or trim an open fan.
+- Hiding the window doesn't make the stack forget where the pointer was.
+- `dismiss` and `act` work on covered and waiting notices too, as for a keyboard shortcut.

@@ -1,2 +1,91 @@
 # notices
-A Stet package that manages a stack of passing on-screen notices. SPEC.md describes it.
+A Stet package for the small boxes that announce a saved file or a failed upload, and go away by
+themselves. It chooses which to show, merges repeats under a count, updates progress in place, and
+runs a countdown only while its notice can be read. It draws nothing and reads no clock: you tell it
+what happened and when, and it tells you where each notice goes and why each one left.
+
+Add it to your project with `stet add PATH/TO/THIS/FOLDER ui/notices`.
+
+```stet
+import ui/notices { Notice, Point, Stack }
+
+fn main() {
+  var stack = Stack.new()
+  now = Clock.monotonic()
+  failed = stack.post(now, Notice { text: "Upload failed", height: 64, buttons: ["Retry"] })
+  stack.post(now, Notice { text: "Saved", height: 40 })
+  stack.post(now, Notice { text: "Saved", height: 40 })
+
+  stack.move_pointer(now + 1s, Point { x: 300, y: 50 })  // The pile fans out.
+  stack.act(now + 60s, failed, "Retry")  // It was hovered, so it's still there.
+
+  for placed in stack.placements() {
+    Console.print("{placed.notice.text} ×{placed.count} at {placed.offset}")  // Saved ×2 at 72
+  }
+
+  for ending in stack.take_endings() {
+    if ending.reason is :acted(label) { Console.print("{label}: {ending.notice.text}") }
+  }
+}
+```
+
+demo/main.stet plays a longer session, and prints each step.
+
+## Using it
+Report each event with its time. After each, handle `take_endings()`, draw `placements()`, and set
+one timer to call `advance` at `next_expiry()`. Calling `advance` on every frame works too.
+
+| Call | What it does |
+|-|-|
+| `Stack.new(shape, pace)` | Makes a stack. `Shape` has the pile's measurements and `Pace` the reading speed, and both have defaults. |
+| `post(now, notice)` | Adds a notice, and returns its id. |
+| `update(now, id, notice)` | Replaces its contents. Returns false if it has ended, so that you can post the outcome instead. |
+| `dismiss(now, id)`, `act(now, id, label)` | End it, by closing it or by one of its buttons. |
+| `move_pointer(now, point)` | Says where the pointer is. Pass `none` when it leaves the window, or a finger lifts. |
+| `set_visible(now, is_visible)` | Says whether the user can see the window. |
+| `set_shape(now, shape)` | Changes the measurements, as when the window is resized. |
+| `advance(now)` | Says that only time has passed. |
+| `placements()` | Returns the notices to draw, nearest the edge first. Paint them in reverse. |
+| `take_endings()` | Returns who left and why: `:expired`, `:dismissed`, `:acted(label)` or `:merged(into)`. |
+| `next_expiry()`, `waiting_count()`, `is_fanned_out()` | Say when to call again, how many aren't shown, and whether the pile is open. |
+
+**Coordinates** are the pile's own. `x` is from its left side, and `y` and `offset` are from the edge
+that it grows away from. If that edge is at `top`, draw a box at `top + offset`, and pass
+`y: mouse_y - top`. If it's at `bottom`, draw at `bottom - offset - height`, and pass
+`y: bottom - 1 - mouse_y`.
+
+**Order.** `:urgent` goes before `:normal`, and that before `:low`. Among equals, those that expire go
+first, oldest first. Up to three are shown, the front one covering the others, and the rest wait.
+
+**Time.** Only the front notice counts down. It gets 2 s, plus 60 ms a character, plus 3 s if it has
+buttons, unless its `lifetime` is `:exactly(time)` or `:until_dismissed`. One that has `progress` has
+no countdown until an update takes that away.
+
+**Repeats.** A notice with the same text, importance, buttons and lifetime as a live one is merged into
+it. Set `merging` to `:by_key(key)` to merge different texts, or to `:kept_apart` if each post needs
+its own button, as an Undo may.
+
+**The fan.** With the pointer on the pile, it fans out and all countdowns stop. Until the pointer
+leaves, nothing in it moves: a notice that ends leaves a hole, and a new one goes at the far end.
+
+A call can take time in proportion to the number of live notices. With 10,000 waiting, a post or an
+expiry takes about 20 µs.
+
+## What's proved
+These hold after any sequence of calls.
+- Every posted notice is either still live or has exactly one ending, which is handed over once.
+- A countdown goes down by exactly the time that its notice was at the front of a closed pile in a
+  visible window, unless a post or an update starts it afresh. So time spent waiting, covered, hovered
+  or hidden never counts.
+- A notice expires at the first call by which its time is used up, and never sooner.
+- The notice under the pointer keeps its position, its height and its button labels until it ends or
+  the pointer moves off it.
+- Fanning out doesn't move the front notice, and notices in a fan never overlap.
+- While the pile is closed, no live notice is more important than the one in front.
+
+## What's only tested
+Examples and generated sessions test the rest: reading times, what counts as a repeat and the count
+that's shown, what an update changes, that `dismiss` and `act` end the right notice for the right
+reason, the order among equals, which notices fit, when the fan closes, the text and flags in a
+placement, `next_expiry`, and that every notice does end once it's read or closed. Some indexes and
+sums are checked at run time, and would panic only on a bug in the package.
