@@ -1,4 +1,4 @@
-import notices { Notice, Stack }
+import notices { Notice, Pace, Stack }
 import ./helpers { at, endings, plain }
 
 test "a notice expires when its reading time is up, and no sooner" {
@@ -9,6 +9,17 @@ test "a notice expires when its reading time is up, and no sooner" {
   expect endings(edit stack).is_empty()
   stack.advance(at(2300ms))
   expect endings(edit stack) == [(id, :expired)] and stack.next_expiry() is none
+}
+
+test "a post, a repeat and an update are all timed at the caller's pace" {
+  var stack = Stack.new(pace: Pace { to_notice: 5s, per_character: 100ms, to_act: 10s })
+  saved = Notice { text: "Saved", height: 40 }
+  id = stack.post(at(0s), saved)
+  expect stack.next_expiry() == at(5500ms)
+  stack.post(at(1s), saved)
+  expect stack.next_expiry() == at(1s + 5500ms)
+  expect stack.update(at(2s), id, Notice { ..saved, buttons: ["Undo"] })
+  expect stack.next_expiry() == at(2s + 15_900ms)
 }
 
 test "a covered notice keeps the time that it had left" {

@@ -16,6 +16,16 @@ test "the pile fans out under the pointer, and the front notice stays where it w
   expect stack.placements().map(placed => placed.buttons.size) == [0, 1, 0]
 }
 
+test "a fan and its arrivals are spaced by the caller's gap" {
+  gap = each(0, 3, 20)
+  var stack = Stack.new(Shape { gap })
+  a = stack.post(at(0s), plain("a"))
+  b = stack.post(at(0s), plain("b"))
+  stack.move_pointer(at(0s), point(10))
+  c = stack.post(at(1s), plain("c"))
+  expect boxes(stack) == [(a, 0, 40), (b, 40 + gap, 40), (c, 80 + 2 * gap, 40)]
+}
+
 test "a pointer that's just beside the pile doesn't open it" {
   var stack = Stack.new()
   _ = post_three(edit stack)
@@ -97,6 +107,21 @@ test "an arrival that the fan has no room for waits until the pointer leaves" {
   expect stack.placements().size == 3 and stack.waiting_count() == 1
   stack.move_pointer(at(2s), none)
   expect stack.placements()[0].id == urgent
+}
+
+test "in an open fan, a small arrival waits behind one that doesn't fit" {
+  var stack = Stack.new(Shape { max_height: 200 })
+  (a, b, c) = post_three(edit stack)
+  stack.move_pointer(at(0s), point(10))
+  stack.dismiss(at(1s), b)
+  stack.dismiss(at(1s), c)
+
+  // A closed pile would show both, but past the holes there's only room for the small one.
+  tall = stack.post(at(2s), Notice { ..plain("tall"), height: 60 })
+  small = stack.post(at(2s), Notice { ..plain("small"), height: 10 })
+  expect boxes(stack) == [(a, 0, 40)] and stack.waiting_count() == 2
+  stack.dismiss(at(3s), tall)
+  expect boxes(stack) == [(a, 0, 40), (small, 164, 10)]
 }
 
 test "a fan that has been emptied starts again at the edge" {

@@ -11,6 +11,15 @@ test "covered notices peek out behind the front one, at its height and without b
   expect stack.placements().map(placed => placed.buttons.size) == [1, 0, 0]
 }
 
+test "covered notices stick out by the caller's peek" {
+  peek = each(0, 3, 20)
+  var stack = Stack.new(Shape { peek })
+  a = stack.post(at(0s), plain("a"))
+  b = stack.post(at(0s), plain("b"))
+  c = stack.post(at(0s), plain("c"))
+  expect boxes(stack) == [(a, 0, 40), (b, peek, 40), (c, 2 * peek, 40)]
+}
+
 test "a notice waits for a place, and has all of its time when it gets one" {
   var stack = Stack.new(Shape { max_shown: 1 })
   a = stack.post(at(0s), plain("a"))

@@ -76,6 +76,17 @@ test "a notice that keeps repeating gives way once it has had its turn" {
   expect endings(edit stack).has((failed, :expired)) and stack.placements()[0].count == 9
 }
 
+test "a notice that has given way gets a whole turn when it's in front again" {
+  var stack = Stack.new()
+  a = stack.post(at(0s), plain("a"))
+  b = stack.post(at(0s), plain("b"))
+  for second in 1..=20 {
+    stack.post(at(second * 1s), plain("a"))
+    stack.post(at(second * 1s), plain("b"))
+    expect stack.placements()[0].id == if second / 4 % 2 == 0 { a } else { b }
+  }
+}
+
 fn merges(first: Notice, second: Notice) -> Bool {
   var stack = Stack.new()
   id = stack.post(at(0s), first)
