@@ -1,49 +1,8 @@
 // Plays generated sessions through the public calls. A watcher keeps its own books from what was
 // posted and what was drawn, and holds the stack to the rules in NOTES.md after every step.
-import notices { Id, Importance, Lifetime, Merging, Notice, Placement, Point, Reason, Shape, Stack }
-import random
+import notices { Id, Notice, Placement, Point, Reason, Shape, Stack }
+import ./generated { Action, Step, busy_session, label_from, notice_from, point_from, shape_from }
 import ./helpers { at, endings }
-
-// Every number here picks from a few choices, so that steps often meet.
-type Action =
-  | post(u16)
-  | update(u8, u16)
-  | dismiss(u8)
-  | act(u8)
-  | point_at(u8)
-  | leave
-  | set_visible(Bool)
-  | resize(u8)
-  | advance
-
-data Step { delay: u8, action: Action }
-
-const delays: List<Duration> = [0s, 0s, 1us, 500ms, 1s, 1s, 2s, 1h, -1s]
-
-fn notice_from(number: u16) -> Notice {
-  var rng = random.new(number)
-  lifetimes: List<Lifetime> = [:exactly(2s), :reading_time, :reading_time, :until_dismissed]
-  mergings: List<Merging> = [:by_text, :by_text, :by_key("k"), :kept_apart]
-  Notice {
-    text: ["a", "bb"][rng.below(2)],
-    height: [3, 40, 40, 70][rng.below(4)],
-    importance: [Importance.low, :normal, :normal, :urgent][rng.below(4)],
-    buttons: if rng.below(4) == 0 { ["Undo"] } else { [] },
-    lifetime: lifetimes[rng.below(4)],
-    progress: if rng.below(8) == 0 { 50 } else { none },
-    merging: mergings[rng.below(4)],
-  }
-}
-
-fn shape_from(number: u8) -> Shape {
-  Shape {
-    width: [360, 360, 100][number % 3],
-    max_height: [600, 140, 50, 600][number % 4],
-    max_shown: [3, 3, 1, 2, 9][number % 5],
-    gap: [8, 0][number / 64 % 2],
-    peek: [8, 50][number / 128],
-  }
-}
 
 data Live { id: Id, notice: Notice, count: Int = 1, time_read: Duration = 0s }
 
@@ -52,7 +11,10 @@ fn Live.time_left(self) -> Duration? {
   needed = match @notice.lifetime {
     :until_dismissed => return none
     :exactly(time) => time
-    :reading_time => 2s + 60ms * @notice.text.size + 3240ms * @notice.buttons.size
+    :reading_time => {
+      characters = @notice.text.size + @notice.buttons.join("").size
+      60ms * characters + if @notice.buttons.is_empty() { 2s } else { 5s }
+    }
   }
 
   needed - @time_read
@@ -149,12 +111,13 @@ fn Watcher.perform(edit self, now: MonotonicTime, action: Action) {
     }
     :act(pick) => {
       id = @pick(pick)
-      can_undo = @live.any(live => live.id == id and live.notice.buttons.has("Undo"))
-      expect @stack.act(now, id, "Undo") == can_undo
-      if can_undo { @end(id, :acted("Undo")) }
+      label = label_from(pick)
+      has_button = @live.any(live => live.id == id and live.notice.buttons.has(label))
+      expect @stack.act(now, id, label) == has_button
+      if has_button { @end(id, :acted(label)) }
     }
-    :point_at(y) => {
-      @pointer = Point { x: 180, y: Int(y) - 4 }
+    :point_at(number) => {
+      @pointer = point_from(number)
       @stack.move_pointer(now, @pointer)
     }
     :leave => {
@@ -219,7 +182,7 @@ fn Watcher.check_aim(self, before: [Placement]) {
 
 fn Watcher.play(edit self, step: Step) {
   before = @stack.placements()
-  delay = delays[step.delay % delays.size]
+  delay = step.duration()
   now = at(@now + delay)
   @wait(delay)
   @perform(now, step.action)
@@ -258,22 +221,4 @@ fn play_session(steps: [Step]) {
 
 test "the rules hold in any session" (steps: List<Step>) { play_session(steps) }
 
-test "the rules hold in long, busy sessions" (seed: u64) {
-  var rng = random.new(seed)
-  play_session(List.filled_by(400, _ => {
-    number = u8(rng.below(256))
-    action: Action = match rng.below(20) {
-      0..=5 => :post(u16(rng.below(24)))
-      6..=7 => :update(number, u16(rng.below(24)))
-      8..=9 => :dismiss(number)
-      10 => :act(number)
-      11..=14 => :point_at(number / 2)
-      15 => :leave
-      16 => :set_visible(number >= 64)
-      17 => :resize(number)
-      else => :advance
-    }
-
-    Step { delay: u8(rng.below(256)), action }
-  }))
-}
+test "the rules hold in long, busy sessions" (seed: u64) { play_session(busy_session(seed)) }
