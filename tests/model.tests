@@ -1,0 +1,272 @@
+// Plays generated sessions on a Stack and on a slow, plain model of README.md and NOTES.md. They
+// have to agree on all that a caller can see, down to the order of the notices and each pixel.
+// The model calls none of the package's code, so that one slip can't change both.
+import notices { Button, Ending, Id, Notice, Pace, Placement, Point, Reason, Shape, Stack }
+import ./generated { Step, busy_session, label_from, notice_from, point_from, shape_from }
+import ./helpers { at }
+
+data Card {
+  id: Id,
+  notice: Notice,
+  // Among equals, the lowest ticket goes first.
+  ticket: Int,
+  count: Int = 1,
+  read_since_renewal: Duration = 0s,
+  read_on_ticket: Duration = 0s,
+}
+
+data Frame { id: Id, offset: Int, height: Int, buttons: List<Text> }
+
+fn Frame.end(self) -> Int { @offset + @height }
+
+fn Card.frame_at(self, offset: Int) -> Frame {
+  Frame { id: @id, offset, height: @notice.height, buttons: @notice.buttons }
+}
+
+fn far_end(frames: [Frame]) -> Int { frames.map(frame => frame.end()).max() else 0 }
+
+fn is_lasting(notice: Notice) -> Bool {
+  notice.progress is not none or notice.lifetime is :until_dismissed
+}
+
+// The lowest class goes first.
+fn class_of(notice: Notice) -> (Int, Bool) { (-Int(notice.importance), is_lasting(notice)) }
+
+// Notices merge if they have the same one of these.
+fn merge_key(notice: Notice) -> Notice? {
+  if notice.progress is not none { return none }
+
+  match notice.merging {
+    :by_text => Notice { ..notice, height: 1 }
+    :by_key(_) => Notice { ..notice, height: 1, text: "" }
+    :kept_apart => none
+  }
+}
+
+type Model {
+  shape: Shape,
+  pace: Pace,
+  now: Duration = 0s,
+  pointer: Point? = none,
+  is_visible: Bool = true,
+  posts: Int = 0,
+  tickets: Int = 0,
+  cards: List<Card> = [],
+  endings: List<Ending> = [],
+  frames: List<Frame> = [],
+  // The furthest that the fan has reached since it opened, or none if it's closed.
+  fan_end: Int? = none,
+}
+
+fn Model.time_for(self, notice: Notice) -> Duration? {
+  if is_lasting(notice) { return none }
+  if notice.lifetime is :exactly(time) { return time }
+
+  characters = notice.text.size + notice.buttons.join("").size
+  to_act = if notice.buttons.is_empty() { 0s } else { @pace.to_act }
+  @pace.to_notice + @pace.per_character * characters + to_act
+}
+
+fn Model.time_left(self, card: Card) -> Duration? {
+  @time_for(card.notice).map(time => time - card.read_since_renewal)
+}
+
+fn Model.is_reading(self) -> Bool { @is_visible and @fan_end is none and not @cards.is_empty() }
+
+fn Model.is_pointing(self, from: Int, to: Int) -> Bool {
+  @pointer is some(point) and 0 <= point.x < @shape.width and from <= point.y < to
+}
+
+fn Model.position(self, id: Id) -> Int? { @cards.find_where(card => card.id == id) }
+
+fn Model.take_ticket(edit self) -> Int {
+  @tickets += 1
+  @tickets
+}
+
+fn Model.end(edit self, id: Id, take reason: Reason) -> ignorable Bool {
+  index = @position(id) else return false
+  if reason is :acted(label) and not @cards[index].notice.buttons.has(label) { return false }
+  card = @cards.remove(index)
+  @endings.push(Ending { id, notice: card.notice, reason })
+  true
+}
+
+fn Model.wait(edit self, delay: Duration) {
+  if delay <= 0s { return }
+  @now += delay
+  if not @is_reading() { return }
+  @cards[0].read_since_renewal += delay
+  @cards[0].read_on_ticket += delay
+  if @time_left(@cards[0]) is some(left) and left <= 0s { @end(@cards[0].id, :expired) }
+}
+
+fn Model.renew(edit self, index: Int, notice: Notice) {
+  var card = Card { ..@cards[index], notice, read_since_renewal: 0s }
+  has_had_turn = @time_for(notice) is some(time) and card.read_on_ticket >= time
+  if has_had_turn or class_of(notice) != class_of(@cards[index].notice) {
+    card.ticket = @take_ticket()
+    card.read_on_ticket = 0s
+  }
+
+  @cards[index] = card
+}
+
+fn Model.post(edit self, notice: Notice) -> Id {
+  id = Id(@posts)
+  @posts += 1
+  if merge_key(notice) is some(key)
+      and @cards.find_where(card => merge_key(card.notice) == key) is some(index) {
+    @endings.push(Ending { id, notice, reason: :merged(@cards[index].id) })
+    @cards[index].count += 1
+    @renew(index, notice)
+  } else {
+    ticket = @take_ticket()
+    @cards.push(Card { id, notice, ticket })
+  }
+
+  id
+}
+
+fn Model.update(edit self, id: Id, notice: Notice) -> Bool {
+  index = @position(id) else return false
+  @cards[index].notice.height = notice.height
+  if @cards[index].notice != notice { @renew(index, notice) }
+  true
+}
+
+// The frames of a fan that has just opened.
+fn Model.fresh_fan(self) -> List<Frame> {
+  frames = List.filled_by(min(@cards.size, @shape.max_shown), i => {
+    @cards[i].frame_at(@cards[..i].sum(card => card.notice.height + @shape.gap))
+  })
+
+  frames.filter(frame => frame.offset == 0 or frame.end() <= @shape.max_height)
+}
+
+fn Model.lay_out(edit self) {
+  @cards.sort_by(card => (class_of(card.notice), card.ticket))
+  @frames = @frames.filter(frame => @position(frame.id) is not none)
+  fan = @fresh_fan()
+  if @fan_end is some(end) and @is_pointing(0, end) and not @frames.is_empty() {
+    arrivals = fan.filter(frame => @frames.all(held => held.id != frame.id))
+    for i, arrival in arrivals {
+      offset = end + @shape.gap + arrivals[..i].sum(ahead => ahead.height + @shape.gap)
+      if offset + arrival.height <= @shape.max_height { @frames.push(Frame { ..arrival, offset }) }
+    }
+
+    @fan_end = max(end, far_end(@frames))
+    return
+  }
+
+  pile = List.filled_by(fan.size, i => Frame {
+    id: fan[i].id,
+    offset: fan[1..i + 1].sum(frame => min(frame.height, @shape.peek)),
+    height: fan[0].height,
+    buttons: if i == 0 { fan[0].buttons } else { [] },
+  })
+
+  is_open = @is_pointing(0, far_end(pile))
+  @fan_end = if is_open { far_end(fan) } else { none }
+  @frames = if is_open { fan } else { pile }
+}
+
+fn Model.placement(self, frame: Frame) -> Placement {
+  card = @cards.first_where(card => card.id == frame.id) else panic("only cards have frames")
+  Placement {
+    id: card.id,
+    notice: card.notice,
+    count: card.count,
+    offset: frame.offset,
+    height: frame.height,
+    is_covered: @fan_end is none and card.id != @cards[0].id,
+    is_hovered: @is_pointing(frame.offset, frame.end()),
+    buttons: frame.buttons.map(label => Button {
+      label,
+      is_enabled: card.notice.buttons.has(label),
+    }),
+    time_left: @time_left(card),
+  }
+}
+
+fn Model.next_expiry(self) -> MonotonicTime? {
+  if @is_reading() { at(@now + try @time_left(@cards[0])) } else { none }
+}
+
+// Picks one of the first notices in line, or else a recent id, which may be unused or have ended.
+fn Model.pick(self, number: u8) -> Id {
+  if @cards.get(number % 8) is some(card) and number % 3 != 0 {
+    card.id
+  } else {
+    Id(@posts - number % 8)
+  }
+}
+
+fn play(edit stack: Stack, edit model: Model, step: Step) {
+  now = at(model.now + step.duration())
+  model.wait(step.duration())
+  match step.action {
+    :post(number) => expect stack.post(now, notice_from(number)) == model.post(notice_from(number))
+    :update(pick, number) => {
+      id = model.pick(pick)
+      expect stack.update(now, id, notice_from(number)) == model.update(id, notice_from(number))
+    }
+    :dismiss(pick) => {
+      id = model.pick(pick)
+      expect stack.dismiss(now, id) == model.end(id, :dismissed)
+    }
+    :act(pick) => {
+      id = model.pick(pick)
+      expect stack.act(now, id, label_from(pick)) == model.end(id, :acted(label_from(pick)))
+    }
+    :point_at(number) => {
+      model.pointer = point_from(number)
+      stack.move_pointer(now, model.pointer)
+    }
+    :leave => {
+      model.pointer = none
+      stack.move_pointer(now, none)
+    }
+    :set_visible(is_visible) => {
+      model.is_visible = is_visible
+      stack.set_visible(now, is_visible)
+    }
+    :resize(number) => {
+      model.shape = shape_from(number)
+      stack.set_shape(now, model.shape)
+    }
+    :advance => stack.advance(now)
+  }
+
+  model.lay_out()
+}
+
+const paces = [
+  Pace {},
+  Pace { to_notice: 500ms, per_character: 500ms, to_act: 0s },
+  Pace { to_notice: 3s, per_character: 0s, to_act: 1s },
+]
+
+fn compare_session(settings: u8, steps: [Step]) {
+  var model = Model { shape: shape_from(settings), pace: paces[settings / 3 % paces.size] }
+  var stack = Stack.new(model.shape, model.pace)
+  stack.advance(at(0s))
+  for i, step in steps {
+    play(edit stack, edit model, step)
+    expect stack.placements() == model.frames.map(frame => model.placement(frame))
+    expect stack.is_fanned_out() == (model.fan_end is not none)
+    expect stack.waiting_count() == model.cards.size - model.frames.size
+    expect stack.next_expiry() == model.next_expiry()
+
+    // A caller may let the endings gather.
+    if i % 5 == 0 or i == steps.size - 1 { expect stack.take_endings() == model.endings.take() }
+  }
+}
+
+test "a stack agrees with the model in any session" (settings: u8, steps: List<Step>) {
+  compare_session(settings, steps)
+}
+
+test "a stack agrees with the model in long, busy sessions" (settings: u8, seed: u64) {
+  compare_session(settings, busy_session(seed))
+}
