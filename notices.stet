@@ -81,10 +81,15 @@ pub type Stack {
   claim every pub method except [take_endings] { @queue.continues(old @queue) }
   claim every pub method except [move_pointer] { @pile.pointer == old @pile.pointer }
   claim every pub method except [set_visible] { @is_visible == old @is_visible }
+  claim every pub method except [set_shape] { @pile.shape == old @pile.shape }
+  claim every pub method { @queue.pace == old @queue.pace }
 
 // Makes an empty stack, in a window that's visible.
 pub fn Stack.new(shape: Shape = Shape {}, pace: Pace = Pace {}) -> Stack {
   claim result.is_arranged() and result.queue.posts == 0
+  claim result.pile.shape == shape and result.queue.pace == pace
+  claim result.is_visible and result.pile.pointer is none
+  claim result.now == MonotonicTime.distant_past()
 
   Stack { queue: Queue.new(pace), pile: Pile.new(shape) }
 }
@@ -162,7 +167,7 @@ pub fn Stack.set_visible(edit self, now: MonotonicTime, is_visible: Bool) {
 
 // Changes the pile's measurements, as when the window is resized.
 pub fn Stack.set_shape(edit self, now: MonotonicTime, shape: Shape) {
-  claim @now == max(old @now, now)
+  claim @now == max(old @now, now) and @pile.shape == shape
 
   @pass_time(now)
   @pile.arrange(@queue.entries, shape, @pile.pointer)

@@ -43,6 +43,14 @@ pub data Pace {
 // A merge mustn't cost the user a button, a warning or time to read, so those have to match too.
 // Two notices that show progress are two jobs, whatever they say.
 pub fn Notice.repeats(self, other: Notice) -> Bool {
+  // All that a merge can replace is the height, and with a key, the text.
+  spec text = if @merging is :by_key(_) { other.text } else { @text }
+
+  claim result
+    == (@merging is not :kept_apart
+      and @progress is none
+      and other == Notice { ..self, text, height: other.height })
+
   is_same_news = match @merging {
     :by_text => @text == other.text
     :by_key(_) => true
@@ -64,10 +72,27 @@ pub fn Notice.rank(self) -> Int {
   2 * Int(@importance) + if @expires() { 1 } else { 0 }
 }
 
+pub proof fn importance_ranks_first(a: Notice, b: Notice) {
+  claim (a.rank() > b.rank())
+    == if a.importance == b.importance {
+      a.expires() and not b.expires()
+    } else {
+      a.importance is :urgent or b.importance is :low
+    }
+}
+
 pub fn Notice.expires(self) -> Bool { @progress is none and @lifetime is not :until_dismissed }
 
 // Returns how long the notice has to be readable, or none if it doesn't expire.
 pub fn Notice.duration(self, pace: Pace) -> Delay? {
+  spec micros_to_act = if @buttons.is_empty() { 0 } else { pace.to_act.micros() }
+
+  claim (result is none) == (@progress is not none or @lifetime is :until_dismissed)
+  claim if result is some(time) and @lifetime is :exactly(asked) { time == asked }
+  claim if result is some(time) and @lifetime is :reading_time {
+    time.micros() == min(pace.micros_to_read(@text, @buttons) + micros_to_act, longest_micros)
+  }
+
   if @progress is not none { return none }
 
   match @lifetime {
@@ -79,9 +104,22 @@ pub fn Notice.duration(self, pace: Pace) -> Delay? {
 
 fn Notice.reading_time(self, pace: Pace) -> Delay {
   var time: Delay = pace.to_notice + pace.time_for(@text)
-  for label in @buttons { time += pace.time_for(label) }
+  for at, label in @buttons {
+    invariant time.micros() == min(pace.micros_to_read(@text, @buttons[..at]), longest_micros)
+
+    time += pace.time_for(label)
+  }
+
   if @buttons.is_empty() { time } else { time + pace.to_act }
 }
 
 // This counts characters and not words, since many scripts put no spaces between words.
 fn Pace.time_for(self, text: Str) -> Duration { @per_character * unicode.grapheme_count(text) }
+
+// A Duration stops growing here, at about 36,000 years.
+const longest_micros = 1 << 60
+
+spec fn Pace.micros_to_read(self, text: Str, labels: [Text]) -> Int {
+  characters = unicode.grapheme_count(text) + labels.sum(label => unicode.grapheme_count(label))
+  @to_notice.micros() + @per_character.micros() * characters
+}
