@@ -77,6 +77,10 @@ pub type Stack {
     }
   }
 
+  claim every pub method except [post, update, dismiss, act, take_endings] {
+    if (old self).is_arranged() { only_passes_time(old self, self) }
+  }
+
   claim every pub method except [post] { @queue.posts == old @queue.posts }
   claim every pub method except [take_endings] { @queue.continues(old @queue) }
   claim every pub method except [move_pointer] { @pile.pointer == old @pile.pointer }
@@ -121,6 +125,14 @@ pub fn Stack.update(edit self, now: MonotonicTime, id: Id, take updated: Notice)
 // Ends a notice, whether it's shown or waiting. Returns false if it has ended already.
 pub fn Stack.dismiss(edit self, now: MonotonicTime, id: Id) -> ignorable Bool {
   claim @now == max(old @now, now)
+  claim if (old self).is_arranged() {
+    result == (old self).live_at(@now).any(entry => entry.id == id)
+      and if result {
+        only_ends(old self, self, id, :dismissed)
+      } else {
+        only_passes_time(old self, self)
+      }
+  }
 
   @pass_time(now)
   has_ended = @queue.dismiss(id)
@@ -132,6 +144,15 @@ pub fn Stack.dismiss(edit self, now: MonotonicTime, id: Id) -> ignorable Bool {
 // has no such button. Do the button's work when its ending comes, so that it's done only once.
 pub fn Stack.act(edit self, now: MonotonicTime, id: Id, label: Str) -> ignorable Bool {
   claim @now == max(old @now, now)
+  claim if (old self).is_arranged() {
+    result
+        == (old self).live_at(@now).any(entry => entry.id == id and entry.notice.buttons.has(label))
+      and if result {
+        only_ends(old self, self, id, :acted(label))
+      } else {
+        only_passes_time(old self, self)
+      }
+  }
 
   @pass_time(now)
   has_ended = @queue.act(id, label)
@@ -211,6 +232,7 @@ fn Stack.is_counting(self) -> Bool { @is_visible and not @is_fanned_out() }
 fn Stack.pass_time(edit self, now: MonotonicTime) {
   claim identical(self, Stack { ..old self, queue: @queue, now: max(old @now, now) })
   claim @queue.continues(old @queue) and @queue.posts == old @queue.posts
+  claim if (old self).is_arranged() { only_passes_time(old self, self) }
   claim if (old self).is_arranged() {
     expires_only_when_read(old self, self)
       and every entry in @queue.entries { has_counted_on(old self, self, entry) }

@@ -47,6 +47,49 @@ spec fn expires_only_when_read(before: Stack, after: Stack) -> Bool {
   }
 }
 
+// How long a notice will have been readable for, if the next call comes at `now`.
+spec fn Stack.reading_until(self, now: MonotonicTime, id: Id) -> Duration {
+  if @is_readable(id) and now > @now { now - @now } else { 0s }
+}
+
+// The line that a call's event finds, once the time since the previous call has been counted.
+spec fn Stack.live_at(self, now: MonotonicTime) -> [Entry] {
+  opaque
+  entries = @queue.entries
+  left = entries.first()?.time_left else return entries
+  front = entries[0]
+  time = @reading_until(now, front.id)
+  if left <= time { return entries.without(0) }
+  entries.with_item_at(0, Entry {
+    ..front,
+    time_left: left - time,
+    time_read: front.time_read + time,
+  })
+}
+
+// The endings that it finds.
+spec fn Stack.endings_at(self, now: MonotonicTime) -> [Ending] {
+  opaque
+  if @queue.entries.first() is some(front)
+      and front.time_left is some(left)
+      and left <= @reading_until(now, front.id) {
+    @queue.endings + [Ending { id: front.id, notice: front.notice, reason: :expired }]
+  } else {
+    @queue.endings
+  }
+}
+
+// Time has passed, and nothing else has happened to any notice.
+spec fn only_passes_time(before: Stack, after: Stack) -> Bool {
+  after.queue.entries == before.live_at(after.now)
+    and after.queue.endings == before.endings_at(after.now)
+}
+
+// Time has passed, and then just that notice has ended, for that reason.
+spec fn only_ends(before: Stack, after: Stack, id: Id, reason: Reason) -> Bool {
+  after.queue.has_just_ended(before.live_at(after.now), before.endings_at(after.now), id, reason)
+}
+
 // The notice under the pointer keeps its box and its buttons, unless it has itself ended.
 spec fn holds_aim(before: Stack, after: Stack) -> Bool {
   every slot in before.pile.slots {

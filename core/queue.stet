@@ -40,6 +40,7 @@ pub type Queue {
   }
 
   claim is_in_order(@entries)
+  claim @entries.all_distinct(entry => entry.id)
   claim every entry in @entries { (entry.time_left is not none) == entry.notice.expires() }
 
   // Nothing is more important than the notice in front.
@@ -102,6 +103,7 @@ pub fn Queue.post(edit self, take notice: Notice) -> Id {
   }
 
   id = Id(@posts)
+  prove @entries.count(entry => entry.id == id) == 0
   @posts += 1
   if @entries.find_where(entry => notice.repeats(entry.notice)) is some(at) {
     @endings.push(Ending { id, notice, reason: :merged(@entries[at].id) })
@@ -131,7 +133,11 @@ pub fn Queue.update(edit self, id: Id, take notice: Notice) -> Bool {
 // Returns false if the notice has ended already.
 pub fn Queue.dismiss(edit self, id: Id) -> Bool {
   claim result == (old @entries).any(entry => entry.id == id)
-  claim if result { @has_just_ended(old self, id, :dismissed) } else { identical(self, old self) }
+  claim if result {
+    @has_just_ended(old @entries, old @endings, id, :dismissed)
+  } else {
+    identical(self, old self)
+  }
 
   at = @position(id) else return false
   @end(at, :dismissed)
@@ -140,9 +146,9 @@ pub fn Queue.dismiss(edit self, id: Id) -> Bool {
 
 // Returns false if the notice has ended already, or has no such button.
 pub fn Queue.act(edit self, id: Id, label: Str) -> Bool {
-  claim result == ((old self).get(id) is some(entry) and entry.notice.buttons.has(label))
+  claim result == (old @entries).any(entry => entry.id == id and entry.notice.buttons.has(label))
   claim if result {
-    @has_just_ended(old self, id, :acted(label))
+    @has_just_ended(old @entries, old @endings, id, :acted(label))
   } else {
     identical(self, old self)
   }
@@ -202,12 +208,17 @@ fn Queue.renew(edit self, at: Int, take notice: Notice) {
   }
 }
 
-// Whether the only new ending since `before` is that one.
-spec fn Queue.has_just_ended(self, before: Queue, id: Id, reason: Reason) -> Bool {
-  @endings.last() is some(last)
-    and last.id == id
-    and last.reason == reason
-    and @endings[..@endings.size - 1] == before.endings
+// Whether that one entry has left those that were live, and its ending is the only new one.
+pub spec fn Queue.has_just_ended(
+  self,
+  live: [Entry],
+  ended: [Ending],
+  id: Id,
+  reason: Reason,
+) -> Bool {
+  live.find_where(entry => entry.id == id) is some(at)
+    and @entries == live.without(at)
+    and @endings == ended + [Ending { id, notice: live[at].notice, reason }]
 }
 
 // Puts an entry behind all of those of its own rank or higher.
