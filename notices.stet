@@ -103,6 +103,17 @@ pub fn Stack.new(shape: Shape = Shape {}, pace: Pace = Pace {}) -> Stack {
 pub fn Stack.post(edit self, now: MonotonicTime, take posted: Notice) -> ignorable Id {
   claim @now == max(old @now, now)
   claim Int(result) == old @queue.posts and @queue.posts == old @queue.posts + 1
+  claim if (old self).is_arranged() { only_posts(old self, self, result, old posted) }
+
+  // The only countdown that starts is this notice's, or that of the one that it was merged into.
+  claim if (old self).is_arranged() {
+    every entry in @queue.entries {
+      has_counted_on(old self, self, entry)
+        or entry.id == result
+        or @queue.endings.last()
+          == Ending { id: result, notice: old posted, reason: :merged(entry.id) }
+    }
+  }
 
   @pass_time(now)
   id = @queue.post(posted)
@@ -115,6 +126,15 @@ pub fn Stack.post(edit self, now: MonotonicTime, take posted: Notice) -> ignorab
 // Returns false if the notice has ended already, so post any outcome that the user has to see.
 pub fn Stack.update(edit self, now: MonotonicTime, id: Id, take updated: Notice) -> Bool {
   claim @now == max(old @now, now)
+  claim if (old self).is_arranged() {
+    result == (old self).live_at(@now).any(entry => entry.id == id)
+      and only_updates(old self, self, id, old updated)
+  }
+
+  // No other notice's countdown starts afresh.
+  claim if (old self).is_arranged() {
+    every entry in @queue.entries { has_counted_on(old self, self, entry) or entry.id == id }
+  }
 
   @pass_time(now)
   is_live = @queue.update(id, updated)

@@ -90,6 +90,17 @@ spec fn only_ends(before: Stack, after: Stack, id: Id, reason: Reason) -> Bool {
   after.queue.has_just_ended(before.live_at(after.now), before.endings_at(after.now), id, reason)
 }
 
+// Time has passed, and then just that notice has been added or merged.
+spec fn only_posts(before: Stack, after: Stack, id: Id, posted: Notice) -> Bool {
+  after.queue.has_just_posted(before.live_at(after.now), before.endings_at(after.now), id, posted)
+}
+
+// Time has passed, and then just that notice has been updated, which ends none.
+spec fn only_updates(before: Stack, after: Stack, id: Id, updated: Notice) -> Bool {
+  after.queue.has_just_updated(before.live_at(after.now), id, updated)
+    and after.queue.endings == before.endings_at(after.now)
+}
+
 // The notice under the pointer keeps its box and its buttons, unless it has itself ended.
 spec fn holds_aim(before: Stack, after: Stack) -> Bool {
   every slot in before.pile.slots {

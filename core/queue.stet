@@ -1,6 +1,8 @@
 // The notices that haven't ended, in the order in which they get to the front, and the endings that
 // the caller hasn't collected yet.
 
+part queue_rules
+
 import ./notice { Delay, Notice, Pace }
 
 // Stands for one post to one stack. Ids are never reused.
@@ -92,6 +94,7 @@ pub fn Queue.new(pace: Pace = Pace {}) -> Queue { Queue { pace } }
 
 pub fn Queue.post(edit self, take notice: Notice) -> Id {
   claim Int(result) == old @posts and @posts == old @posts + 1
+  claim @has_just_posted(old @entries, old @endings, result, old notice)
 
   // A repeat is merged into one that it repeats, whose count goes up, and nothing else is merged.
   claim if (old @entries).first_where(entry => (old notice).repeats(entry.notice)) is some(first) {
@@ -118,6 +121,9 @@ pub fn Queue.post(edit self, take notice: Notice) -> Id {
 
 // Returns false if the notice has ended already.
 pub fn Queue.update(edit self, id: Id, take notice: Notice) -> Bool {
+  claim result == (old @entries).any(entry => entry.id == id)
+  claim @has_just_updated(old @entries, id, old notice) and @endings == old @endings
+
   at = @position(id) else return false
 
   // Measuring a notice again gives the user nothing new to read.
@@ -206,19 +212,6 @@ fn Queue.renew(edit self, at: Int, take notice: Notice) {
     @entries[at].notice = notice
     @entries[at].time_left = time_left
   }
-}
-
-// Whether that one entry has left those that were live, and its ending is the only new one.
-pub spec fn Queue.has_just_ended(
-  self,
-  live: [Entry],
-  ended: [Ending],
-  id: Id,
-  reason: Reason,
-) -> Bool {
-  live.find_where(entry => entry.id == id) is some(at)
-    and @entries == live.without(at)
-    and @endings == ended + [Ending { id, notice: live[at].notice, reason }]
 }
 
 // Puts an entry behind all of those of its own rank or higher.

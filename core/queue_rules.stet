@@ -1,0 +1,69 @@
+// What each change does to a queue. These take the entries and endings that the change found, and
+// not the earlier queue, so that a Stack can claim the same of a call in which time passes first.
+
+part of queue
+
+// Whether that one entry has left those that were live, and its ending is the only new one.
+pub spec fn Queue.has_just_ended(
+  self,
+  live: [Entry],
+  ended: [Ending],
+  id: Id,
+  reason: Reason,
+) -> Bool {
+  live.find_where(entry => entry.id == id) is some(at)
+    and @entries == live.without(at)
+    and @endings == ended + [Ending { id, notice: live[at].notice, reason }]
+}
+
+// A repeat is counted on the first live entry that it repeats, and ends as merged into that one.
+// Any other notice joins the line, and nothing ends.
+pub spec fn Queue.has_just_posted(
+  self,
+  live: [Entry],
+  ended: [Ending],
+  id: Id,
+  notice: Notice,
+) -> Bool {
+  opaque
+  if live.find_where(entry => notice.repeats(entry.notice)) is some(at) {
+    @has_just_renewed(live, at, notice, live[at].count + 1)
+      and @endings == ended + [Ending { id, notice, reason: :merged(live[at].id) }]
+  } else {
+    @has_just_lined_up(live, id, notice, 1) and @endings == ended
+  }
+}
+
+// Only the named entry has changed, if it's live, and a new height alone hasn't renewed it.
+pub spec fn Queue.has_just_updated(self, live: [Entry], id: Id, notice: Notice) -> Bool {
+  opaque
+  at = live.find_where(entry => entry.id == id) else return @entries == live
+  if live[at].notice == Notice { ..notice, height: live[at].notice.height } {
+    @entries == live.with_item_at(at, Entry { ..live[at], notice })
+  } else {
+    @has_just_renewed(live, at, notice, live[at].count)
+  }
+}
+
+// One entry has new contents and all of their time, and the others are as they were. It keeps its
+// place for as long as it keeps its rank and has some of its turn left.
+spec fn Queue.has_just_renewed(self, live: [Entry], at: Int, notice: Notice, count: Int) -> Bool {
+  earlier = live.get(at) else return false
+  time_left = notice.duration(@pace)
+  has_turn_left = if time_left is some(turn) { earlier.time_read < turn } else { true }
+  if has_turn_left and notice.rank() == earlier.notice.rank() {
+    Size.of(count) is some(posts)
+      and @entries == live.with_item_at(at, Entry { ..earlier, notice, time_left, count: posts })
+  } else {
+    @has_just_lined_up(live.without(at), earlier.id, notice, count)
+  }
+}
+
+// One entry has gone in just ahead of those that it outranks, with all of its time and a whole turn
+// to come, and the others are as they were.
+spec fn Queue.has_just_lined_up(self, others: [Entry], id: Id, notice: Notice, count: Int) -> Bool {
+  posts = Size.of(count) else return false
+  entry = Entry { id, notice, time_left: notice.duration(@pace), count: posts, time_read: 0s }
+  at = others.find_where(other => other.notice.rank() < notice.rank()) else others.size
+  @entries == others[..at] + [entry] + others[at..]
+}
