@@ -241,6 +241,24 @@ pub fn Stack.take_endings(edit self) -> List<Ending> {
 
 // Returns when to call `advance` if nothing else happens first, or none if no countdown is running.
 pub fn Stack.next_expiry(self) -> MonotonicTime? {
+  claim if @is_arranged() {
+    (result is not none)
+        == @queue.entries.any(entry => @is_readable(entry.id) and entry.time_left is not none)
+      and every entry in @queue.entries {
+        if @is_readable(entry.id) and entry.time_left is some(left) { result == @now + left }
+      }
+  }
+
+  // A caller who sleeps until then misses no expiry, and isn't woken for nothing. A time that's
+  // beyond the clock's last instant is given as that instant.
+  claim if @is_arranged() {
+    every time: MonotonicTime {
+      if time < MonotonicTime.distant_future() {
+        (result is some(due) and due <= time) == (@endings_at(time) != @queue.endings)
+      }
+    }
+  }
+
   if not @is_counting() { return none }
   @now + try @queue.entries.first()?.time_left
 }

@@ -43,3 +43,12 @@ test "a flood of notices drains in order, and each gets all of its time" {
     expect endings(edit stack) == [(id, :expired)]
   }
 }
+
+test "a countdown that outlasts the clock is due at its last instant, and isn't cut short" {
+  var stack = Stack.new()
+  last_instant = MonotonicTime.distant_future()
+  stack.post(last_instant - 1s, plain("Saved"))
+  expect stack.next_expiry() == last_instant
+  stack.advance(last_instant)
+  expect endings(edit stack).is_empty() and stack.placements()[0].time_left == 3s
+}
