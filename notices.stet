@@ -70,6 +70,10 @@ pub type Stack {
     }
   }
 
+  claim every pub method except [take_endings] {
+    if not @pile.holds_open(old @pile, @queue.entries) { @pile.is_laid_afresh(@queue.entries) }
+  }
+
   // Only a post or an update can start a countdown afresh.
   claim every pub method except [post, update, take_endings] {
     if (old self).is_arranged() {

@@ -1,6 +1,8 @@
 // Which notices are shown, and where. An offset is a distance from the edge that the pile grows
 // away from, so the same numbers serve a pile at the top of a window and one at the bottom.
 
+part pile_rules
+
 import ./notice { Extent, Pixels }
 import ./queue { Entry, Id }
 
@@ -36,6 +38,9 @@ pub type Pile {
   claim every slot in @slots {
     if is_under(@pointer, @shape, slot) { @reach is not none }
   }
+
+  // Nor does a fan stay open, with its countdowns stopped, once the pointer has left it.
+  claim if @reach is some(reach) { is_within(@pointer, @shape, reach) }
 
   // In a fan, no notice is on top of another.
   claim if @reach is some(reach) {
@@ -83,6 +88,7 @@ pub fn Pile.is_hovered(self, slot: Slot) -> Bool {
 // notices.
 pub fn Pile.arrange(edit self, entries: [Entry], shape: Shape, pointer: Point?) {
   claim @shape == shape and @pointer == pointer and @shows(entries)
+  claim if not @holds_open(old self, entries) { @is_laid_afresh(entries) }
 
   // While the pointer is on any notice of the fan, all of them stay as they are.
   claim if old @reach is not none and (old @slots).any(slot => is_under(pointer, shape, slot)) {
@@ -137,8 +143,14 @@ fn add_arrivals(edit slots: List<Slot>, reach: Pixels, chosen: [Entry], shape: S
 // Chooses the notices to show, and lays them end to end. A small one never jumps ahead of one that
 // doesn't fit.
 fn spread_out(entries: [Entry], shape: Shape) -> List<Slot> {
+  claim are_chosen(result, entries, shape) and are_spread(result, entries, shape)
+  claim are_apart(result)
+
   var slots = List<Slot>()
-  for entry in entries.first_items(shape.max_shown) {
+  for at, entry in entries.first_items(shape.max_shown) {
+    invariant slots.size == at and are_spread(slots, entries, shape)
+    invariant every i, slot in slots { has_room(entries, shape, i) and slot.id == entries[i].id }
+
     if slots.last() is some(previous) {
       slots.push(slot_after(previous.end(), entry, shape) else break)
     } else {
@@ -162,9 +174,17 @@ fn slot_at(offset: Pixels, entry: Entry) -> Slot {
 // Tucks all but the first slot behind it, cut to its height and without their buttons. None sticks
 // out by more than its own height, so that fanning out never makes the pile shorter.
 fn piled_up(spread: [Slot], peek: Pixels) -> List<Slot> {
+  proved require are_apart(spread) and (spread.is_empty() or spread[0].offset == 0)
+  claim result.size == spread.size and result.first() == spread.first()
+  claim are_tucked(result, spread, peek)
+  claim far_end(result) <= far_end(spread)
+
   front = spread.first() else return []
   var slots: List<Slot> = [front], offset = 0
-  for slot in spread[1..] {
+  for at, slot in spread[1..] {
+    invariant slots.size == at + 1 and slots[0] == front and are_tucked(slots, spread, peek)
+    invariant offset == slots[at].offset and offset + front.height <= spread[at].end()
+
     offset += min(peek, slot.height)
     slots.push(Slot { id: slot.id, offset, height: front.height, buttons: [] })
   }
