@@ -71,7 +71,11 @@ pub type Stack {
   }
 
   claim every pub method except [take_endings] {
-    if not @pile.holds_open(old @pile, @queue.entries) { @pile.is_laid_afresh(@queue.entries) }
+    if @pile.holds_open(old @pile, @queue.entries) {
+      @pile.extends(old @pile, @queue.entries)
+    } else {
+      @pile.is_laid_afresh(@queue.entries)
+    }
   }
 
   // Only a post or an update can start a countdown afresh.

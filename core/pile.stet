@@ -42,6 +42,9 @@ pub type Pile {
   // Nor does a fan stay open, with its countdowns stopped, once the pointer has left it.
   claim if @reach is some(reach) { is_within(@pointer, @shape, reach) }
 
+  // No notice is shown twice.
+  claim @slots.all_distinct(slot => slot.id)
+
   // In a fan, no notice is on top of another.
   claim if @reach is some(reach) {
     are_apart(@slots) and every slot in @slots { slot.end() <= reach }
@@ -87,8 +90,13 @@ pub fn Pile.is_hovered(self, slot: Slot) -> Bool {
 // that the pointer is heading for as well as the one that it's on, and a double click can't hit two
 // notices.
 pub fn Pile.arrange(edit self, entries: [Entry], shape: Shape, pointer: Point?) {
+  proved require entries.all_distinct(entry => entry.id)
   claim @shape == shape and @pointer == pointer and @shows(entries)
-  claim if not @holds_open(old self, entries) { @is_laid_afresh(entries) }
+  claim if @holds_open(old self, entries) {
+    @extends(old self, entries)
+  } else {
+    @is_laid_afresh(entries)
+  }
 
   // While the pointer is on any notice of the fan, all of them stay as they are.
   claim if old @reach is not none and (old @slots).any(slot => is_under(pointer, shape, slot)) {
@@ -104,7 +112,9 @@ pub fn Pile.arrange(edit self, entries: [Entry], shape: Shape, pointer: Point?) 
   if @reach is some(reach) and is_over(pointer, shape, 0, reach) {
     var slots = @slots.filter(slot => entries.any(entry => entry.id == slot.id))
     if not slots.is_empty() {
+      spec kept = slots
       new_reach = add_arrivals(edit slots, reach, entries[..spread.size], shape)
+      proof arrivals_are_fair(kept, slots, new_reach, entries, spread.size, shape)
       self = Pile { shape, pointer, slots, reach: new_reach }
       return
     }
@@ -129,8 +139,23 @@ fn far_end(slots: [Slot]) -> Int {
 // Adds those of the chosen that the fan lacks, while there's room, and returns its new reach. This
 // may go past max_shown, or a pointer that was left on a full pile would keep urgent news away.
 fn add_arrivals(edit slots: List<Slot>, reach: Pixels, chosen: [Entry], shape: Shape) -> Pixels {
+  proved require chosen.all_distinct(entry => entry.id) and slots.all_distinct(slot => slot.id)
+  claim slots.starts_with(old slots) and are_spaced(slots, old slots.size, reach, result, shape)
+  claim are_whole(slots, old slots.size, chosen) and nobody_jumps(old slots, slots, chosen)
+  claim slots.all_distinct(slot => slot.id)
+  claim if chosen.find_where(entry => not is_shown(slots, entry)) is some(first) {
+    result + shape.gap + chosen[first].notice.height > shape.max_height
+  }
+
   var end = reach
-  for entry in chosen {
+  for at, entry in chosen {
+    invariant slots.starts_with(old slots) and are_spaced(slots, old slots.size, reach, end, shape)
+    invariant are_whole(slots, old slots.size, chosen) and slots.all_distinct(slot => slot.id)
+    invariant every k in 0..at { is_shown(slots, chosen[k]) }
+    invariant every i in old slots.size..slots.size {
+      any j in 0..at { chosen[j].id == slots[i].id }
+    }
+
     if slots.any(slot => slot.id == entry.id) { continue }
     slot = slot_after(end, entry, shape) else break
     end = slot.end()

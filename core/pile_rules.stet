@@ -72,3 +72,78 @@ spec fn are_tucked(slots: [Slot], spread: [Slot], peek: Int) -> Bool {
       and slots[i].buttons.is_empty()
   }
 }
+
+// How a fan that was held open looks: its live notices are as they were, and any others follow
+// them.
+pub spec fn Pile.extends(self, before: Pile, entries: [Entry]) -> Bool {
+  opaque
+  kept = before.slots.filter(slot => entries.any(entry => entry.id == slot.id))
+  before.reach is some(from)
+    and @reach is some(to)
+    and @slots.starts_with(kept)
+    and are_spaced(@slots, kept.size, from, to, @shape)
+    and are_whole(@slots, kept.size, entries)
+    and nobody_jumps(kept, @slots, entries)
+    and nobody_is_left_out(@slots, to, entries, @shape)
+}
+
+spec fn is_shown(slots: [Slot], entry: Entry) -> Bool { slots.any(slot => slot.id == entry.id) }
+
+// The slots from `first` on go from one reach to the other, with a gap before each, and all fit.
+spec fn are_spaced(slots: [Slot], first: Int, from: Int, to: Int, shape: Shape) -> Bool {
+  0 <= first <= slots.size
+    and to == (if slots.size == first { from } else { slots[slots.size - 1].end() })
+    and every i in first..slots.size {
+      slots[i].offset == shape.gap + (if i == first { from } else { slots[i - 1].end() })
+        and slots[i].end() <= shape.max_height
+    }
+}
+
+// The slots from `first` on have all of their entries' height and buttons.
+spec fn are_whole(slots: [Slot], first: Int, entries: [Entry]) -> Bool {
+  0 <= first and every i in first..slots.size {
+    any entry in entries {
+      entry.id == slots[i].id
+        and entry.notice.height == slots[i].height
+        and entry.notice.buttons == slots[i].buttons
+    }
+  }
+}
+
+// An entry has been let in only if all those ahead of it in line are shown.
+spec fn nobody_jumps(kept: [Slot], slots: [Slot], entries: [Entry]) -> Bool {
+  every j, entry in entries {
+    if is_shown(slots, entry) and not is_shown(kept, entry) {
+      every i in 0..j { is_shown(slots, entries[i]) }
+    }
+  }
+}
+
+// If a closed pile would show the first entry that's waiting, it doesn't fit beyond the reach.
+spec fn nobody_is_left_out(slots: [Slot], reach: Int, entries: [Entry], shape: Shape) -> Bool {
+  first = entries.find_where(entry => not is_shown(slots, entry)) else return true
+  if every i in 0..=first { has_room(entries, shape, i) } {
+    reach + shape.gap + entries[first].notice.height > shape.max_height
+  }
+}
+
+// What add_arrivals claims of the chosen entries holds of the whole line.
+proof fn arrivals_are_fair(
+  kept: [Slot],
+  slots: [Slot],
+  reach: Int,
+  entries: [Entry],
+  chosen: Int,
+  shape: Shape,
+) {
+  require 0 <= chosen <= entries.size and not has_room(entries, shape, chosen)
+  require entries.all_distinct(entry => entry.id) and slots.starts_with(kept)
+  require are_whole(slots, kept.size, entries[..chosen])
+    and nobody_jumps(kept, slots, entries[..chosen])
+  require if entries[..chosen].find_where(entry => not is_shown(slots, entry)) is some(first) {
+    reach + shape.gap + entries[first].notice.height > shape.max_height
+  }
+
+  claim are_whole(slots, kept.size, entries) and nobody_jumps(kept, slots, entries)
+  claim nobody_is_left_out(slots, reach, entries, shape)
+}
