@@ -227,14 +227,38 @@ pub fn Stack.set_shape(edit self, now: MonotonicTime, shape: Shape) {
 pub fn Stack.placements(self) -> List<Placement> {
   claim result.size == @pile.slots.size
   claim every i, placed in result { is_drawn_as(@pile.slots[i], placed) }
+  claim every placed in result { @queue.entries.any(entry => has_contents_of(entry, placed)) }
+  claim every i, placed in result {
+    placed.is_covered == (i > 0 and @pile.reach is none)
+      and placed.is_hovered == is_under(@pile.pointer, @pile.shape, @pile.slots[i])
+  }
+
+  // Time never counts against a notice that's drawn as covered or hovered.
+  claim every placed in result {
+    if placed.is_covered or placed.is_hovered { not @is_readable(placed.id) }
+  }
+
+  claim if @is_arranged() and @pile.reach is none {
+    every entry in @queue.entries {
+      result.first() is some(front) and Int(entry.notice.importance) <= Int(front.notice.importance)
+    }
+  }
 
   @pile.slots.map(slot => @placement(slot))
 }
 
-pub fn Stack.is_fanned_out(self) -> Bool { @pile.is_fanned_out() }
+pub fn Stack.is_fanned_out(self) -> Bool {
+  claim result == (@pile.reach is not none)
+
+  @pile.is_fanned_out()
+}
 
 // Returns how many notices aren't shown for lack of room, as for a "3 more" label.
-pub fn Stack.waiting_count(self) -> Size { @queue.entries.size - @pile.slots.size }
+pub fn Stack.waiting_count(self) -> Size {
+  claim result + @pile.slots.size == @queue.entries.size
+
+  @queue.entries.size - @pile.slots.size
+}
 
 // Returns the endings since this was last called, oldest first.
 pub fn Stack.take_endings(edit self) -> List<Ending> {

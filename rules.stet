@@ -127,3 +127,13 @@ spec fn is_drawn_as(slot: Slot, placed: Placement) -> Bool {
     and placed.height == slot.height
     and placed.buttons.map(button => button.label) == slot.buttons
 }
+
+spec fn has_contents_of(entry: Entry, placed: Placement) -> Bool {
+  placed.id == entry.id
+    and placed.notice == entry.notice
+    and placed.count == entry.count
+    and placed.time_left == entry.time_left
+    and every button in placed.buttons {
+      button.is_enabled == entry.notice.buttons.has(button.label)
+    }
+}
