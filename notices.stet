@@ -8,6 +8,9 @@ pub module
 
 part rules
 
+// A panic here would take the caller's window down with it.
+must only panic explicitly
+
 import ./core/notice
 import ./core/pile { Pile, Slot, is_under }
 import ./core/queue { Entry, Queue }
@@ -257,7 +260,7 @@ pub fn Stack.is_fanned_out(self) -> Bool {
 pub fn Stack.waiting_count(self) -> Size {
   claim result + @pile.slots.size == @queue.entries.size
 
-  @queue.entries.size - @pile.slots.size
+  Size.of(@queue.entries.size - @pile.slots.size) else panic("only live notices are shown")
 }
 
 // Returns the endings since this was last called, oldest first.
@@ -322,6 +325,8 @@ fn Stack.pass_time(edit self, now: MonotonicTime) {
 fn Stack.arrange(edit self) { @pile.arrange(@queue.entries, @pile.shape, @pile.pointer) }
 
 fn Stack.placement(self, slot: Slot) -> Placement {
+  require not @pile.slots.is_empty()
+
   entry = @queue.get(slot.id) else panic("the pile is arranged after each change to the queue")
   Placement {
     id: slot.id,

@@ -137,3 +137,13 @@ spec fn has_contents_of(entry: Entry, placed: Placement) -> Bool {
       button.is_enabled == entry.notice.buttons.has(button.label)
     }
 }
+
+// The package's only two explicit panics are in these calls, and no caller's stack can reach them.
+fn can_be_drawn(stack: Stack) {
+  proved require stack.is_arranged()
+  claim never panics
+
+  proof pigeonhole(stack.pile.slots, slot => slot.id, stack.queue.entries.map(entry => entry.id))
+  _ = stack.placements()
+  _ = stack.waiting_count()
+}

@@ -187,7 +187,7 @@ fn spread_out(entries: [Entry], shape: Shape) -> List<Slot> {
 }
 
 // Returns none if there's no room for the entry beyond that end.
-fn slot_after(end: Int, entry: Entry, shape: Shape) -> Slot? {
+fn slot_after(end: Size, entry: Entry, shape: Shape) -> Slot? {
   offset = end + shape.gap
   if offset + entry.notice.height <= shape.max_height { slot_at(offset, entry) } else { none }
 }
@@ -200,6 +200,7 @@ fn slot_at(offset: Pixels, entry: Entry) -> Slot {
 // out by more than its own height, so that fanning out never makes the pile shorter.
 fn piled_up(spread: [Slot], peek: Pixels) -> List<Slot> {
   proved require are_apart(spread) and (spread.is_empty() or spread[0].offset == 0)
+  proved require Pixels.of(far_end(spread)) is not none
   claim result.size == spread.size and result.first() == spread.first()
   claim are_tucked(result, spread, peek)
   claim far_end(result) <= far_end(spread)
