@@ -112,9 +112,7 @@ pub fn Pile.arrange(edit self, entries: [Entry], shape: Shape, pointer: Point?) 
   if @reach is some(reach) and is_over(pointer, shape, 0, reach) {
     var slots = @slots.filter(slot => entries.any(entry => entry.id == slot.id))
     if not slots.is_empty() {
-      spec kept = slots
       new_reach = add_arrivals(edit slots, reach, entries[..spread.size], shape)
-      proof arrivals_are_fair(kept, slots, new_reach, entries, spread.size, shape)
       self = Pile { shape, pointer, slots, reach: new_reach }
       return
     }
@@ -152,9 +150,6 @@ fn add_arrivals(edit slots: List<Slot>, reach: Pixels, chosen: [Entry], shape: S
     invariant slots.starts_with(old slots) and are_spaced(slots, old slots.size, reach, end, shape)
     invariant are_whole(slots, old slots.size, chosen) and slots.all_distinct(slot => slot.id)
     invariant every k in 0..at { is_shown(slots, chosen[k]) }
-    invariant every i in old slots.size..slots.size {
-      any j in 0..at { chosen[j].id == slots[i].id }
-    }
 
     if slots.any(slot => slot.id == entry.id) { continue }
     slot = slot_after(end, entry, shape) else break

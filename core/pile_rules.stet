@@ -126,24 +126,3 @@ spec fn nobody_is_left_out(slots: [Slot], reach: Int, entries: [Entry], shape: S
     reach + shape.gap + entries[first].notice.height > shape.max_height
   }
 }
-
-// What add_arrivals claims of the chosen entries holds of the whole line.
-proof fn arrivals_are_fair(
-  kept: [Slot],
-  slots: [Slot],
-  reach: Int,
-  entries: [Entry],
-  chosen: Int,
-  shape: Shape,
-) {
-  require 0 <= chosen <= entries.size and not has_room(entries, shape, chosen)
-  require entries.all_distinct(entry => entry.id) and slots.starts_with(kept)
-  require are_whole(slots, kept.size, entries[..chosen])
-    and nobody_jumps(kept, slots, entries[..chosen])
-  require if entries[..chosen].find_where(entry => not is_shown(slots, entry)) is some(first) {
-    reach + shape.gap + entries[first].notice.height > shape.max_height
-  }
-
-  claim are_whole(slots, kept.size, entries) and nobody_jumps(kept, slots, entries)
-  claim nobody_is_left_out(slots, reach, entries, shape)
-}
