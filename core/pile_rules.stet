@@ -84,6 +84,7 @@ pub spec fn Pile.extends(self, before: Pile, entries: [Entry]) -> Bool {
     and are_spaced(@slots, kept.size, from, to, @shape)
     and are_whole(@slots, kept.size, entries)
     and nobody_jumps(kept, @slots, entries)
+    and nobody_crowds_in(kept, @slots, entries, @shape)
     and nobody_is_left_out(@slots, to, entries, @shape)
 }
 
@@ -116,6 +117,13 @@ spec fn nobody_jumps(kept: [Slot], slots: [Slot], entries: [Entry]) -> Bool {
     if is_shown(slots, entry) and not is_shown(kept, entry) {
       every i in 0..j { is_shown(slots, entries[i]) }
     }
+  }
+}
+
+// An entry has been let in only if a closed pile would have room for it too.
+spec fn nobody_crowds_in(kept: [Slot], slots: [Slot], entries: [Entry], shape: Shape) -> Bool {
+  every i, entry in entries {
+    if is_shown(slots, entry) and not is_shown(kept, entry) { has_room(entries, shape, i) }
   }
 }
 
