@@ -72,20 +72,56 @@ A call can take time in proportion to the number of live notices. With 10,000 wa
 expiry takes about 20 µs.
 
 ## What's proved
-These hold after any sequence of calls.
+These hold of the calls that you make, after any sequence of them, and for any `Shape` and `Pace`.
+
+**Endings**
 - Every posted notice is either still live or has exactly one ending, which is handed over once.
+- `dismiss` succeeds exactly when the notice is still live, and `act` when it also has that button. Each
+  then ends just that notice, for that reason. Nothing else ends a notice but an expiry or a merge.
+
+**Time**
+- A notice gets the time that its `lifetime` and your pace call for.
 - A countdown goes down by exactly the time that its notice was at the front of a closed pile in a
-  visible window, unless a post or an update starts it afresh. So time spent waiting, covered, hovered
-  or hidden never counts.
+  visible window. So time spent waiting, covered, hovered or hidden never counts. Only a repeat or an
+  update of that same notice starts it afresh.
 - A notice expires at the first call by which its time is used up, and never sooner.
-- The notice under the pointer keeps its position, its height and its button labels until it ends or
-  the pointer moves off it.
-- Fanning out doesn't move the front notice, and notices in a fan never overlap.
+- `next_expiry` is the first time at which a call would expire a notice, and is none exactly when no
+  countdown is running. A time beyond the clock's last instant is given as that instant.
+
+**Repeats, updates and order**
+- A post is merged exactly when it repeats a live notice. That one takes its contents, and its count
+  goes up by one.
+- `update` returns whether the notice is still live, and if so replaces its contents and keeps its count.
+  Its countdown starts again if anything but its height has changed.
+- A new notice lines up behind its equals. One that's repeated or updated keeps its place, unless it has
+  had a whole turn, changes its importance, or starts or stops being one that expires. Then it lines up
+  again, with a whole turn to come. No call changes the other notices' contents, counts or order.
 - While the pile is closed, no live notice is more important than the one in front.
 
+**Layout**
+- The notice under the pointer keeps its position, its height and its button labels until it ends or
+  the pointer is no longer on it. So do the others, for as long as the pointer is anywhere on the fan.
+- Moving the pointer onto the pile doesn't move the front notice, and notices in a fan never overlap.
+- The pile is fanned out whenever the pointer is on a notice, and never while it's outside the fan.
+- A closed pile, or a fan that has just opened, shows the first notices in line, as many as the shape
+  has room for, spaced by your `peek` or `gap`.
+- An open fan takes in those that a closed pile would show, at its far end, for as long as they fit.
+  None gets in while one that's ahead of it in line has to wait.
+- Each placement is of a different live notice, and has its contents, count and time left, and the right
+  covered, hovered and enabled flags. `waiting_count` is the number of the others.
+
+**Panics.** No index or sum in the package's own code can fail, and neither of its two explicit panics
+can be reached. The exceptions are the counts of posts and of repeats, which are checked at run time and
+would panic past 2^56.
+
+The proofs assume the claims of Stet's standard library and of its `unicode` package.
+
 ## What's only tested
-Examples and generated sessions test the rest: reading times, what counts as a repeat and the count
-that's shown, what an update changes, that `dismiss` and `act` end the right notice for the right
-reason, the order among equals, which notices fit, when the fan closes, the text and flags in a
-placement, `next_expiry`, and that every notice does end once it's read or closed. Some indexes and
-sums are checked at run time, and would panic only on a bug in the package.
+- That characters are counted as a person sees them, and the default shape and pace.
+- That a closed pile stays closed when the pointer is beyond its end, where only its fan would reach.
+- The order among several notices that join an open fan in one call.
+- That over a whole session every notice does end once it's read or closed, and that one which keeps
+  repeating lets the others through. The proofs cover each call on the way.
+
+Examples test these. Generated sessions are also held to the rules in NOTES.md (tests/sessions.tests),
+and compared with a plain model on everything that a caller can see (tests/model.tests).
