@@ -147,7 +147,10 @@ fn add_arrivals(edit slots: List<Slot>, reach: Pixels, chosen: [Entry], shape: S
 
   var end = reach
   for at, entry in chosen {
+    // The arrivals so far run from the old reach to `end`.
     invariant slots.starts_with(old slots) and are_spaced(slots, old slots.size, reach, end, shape)
+
+    // Each of them is for a chosen entry that had no slot.
     invariant are_whole(slots, old slots.size, chosen) and slots.all_distinct(slot => slot.id)
     invariant every k in 0..at { is_shown(slots, chosen[k]) }
 
