@@ -124,6 +124,14 @@ test "in an open fan, a small arrival waits behind one that doesn't fit" {
   expect boxes(stack) == [(a, 0, 40), (small, 164, 10)]
 }
 
+test "notices that join an open fan together keep their order" {
+  var stack = Stack.new(Shape { max_shown: 1 })
+  (a, b, c) = post_three(edit stack)
+  stack.move_pointer(at(0s), point(10))
+  stack.set_shape(at(1s), Shape { max_shown: 3, gap: 2 })
+  expect boxes(stack) == [(a, 0, 40), (b, 42, 60), (c, 104, 40)]
+}
+
 test "a fan that has been emptied starts again at the edge" {
   var stack = Stack.new(Shape { max_shown: 1, max_height: 40 })
   a = stack.post(at(0s), plain("a"))
