@@ -87,6 +87,19 @@ test "a notice that has given way gets a whole turn when it's in front again" {
   }
 }
 
+test "a repeat whose text keeps growing still gives way" {
+  var stack = Stack.new()
+  var saved = Notice { text: "Saved", height: 40, merging: :by_key("saved") }
+  stack.post(at(0s), saved)
+  failed = stack.post(at(0s), plain("Failed"))
+  for second in 1..=60 {
+    saved.text += " holiday-photo-{second}.jpg"
+    stack.post(at(second * 1s), saved)
+  }
+
+  expect endings(edit stack).has((failed, :expired))
+}
+
 fn merges(first: Notice, second: Notice) -> Bool {
   var stack = Stack.new()
   id = stack.post(at(0s), first)

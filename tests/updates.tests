@@ -1,4 +1,4 @@
-import notices { Button, Notice, Percent, Stack }
+import notices { Button, Delay, Notice, Percent, Stack }
 import ./helpers { at, boxes, endings, plain, point }
 
 fn uploading(progress: Percent) -> Notice {
@@ -33,6 +33,23 @@ test "new text restarts the countdown, and a new height doesn't" {
   expect boxes(stack) == [(id, 0, 70)] and stack.next_expiry() == at(4s)
   expect stack.update(at(2s), id, plain("b"))
   expect stack.next_expiry() == at(6s)
+}
+
+fn sending(left: Delay) -> Notice {
+  Notice { text: "Sending in {left}", height: 40, buttons: ["Undo"], lifetime: :exactly(left) }
+}
+
+test "a notice that's updated to need less time isn't covered partway through" {
+  var stack = Stack.new()
+  id = stack.post(at(0s), sending(10s))
+  stack.post(at(0s), plain("Saved"))
+  for second in 1..10 {
+    expect stack.update(at(second * 1s), id, sending(10s - second * 1s))
+    expect stack.placements()[0].id == id
+  }
+
+  stack.advance(at(10s))
+  expect endings(edit stack) == [(id, :expired)]
 }
 
 test "an update doesn't revive a notice that the user closed" {
