@@ -25,10 +25,10 @@
 - A time that's earlier than one already given counts as no time passing.
 - Time passes before a call's event does, so a button that's pressed after the expiry does nothing.
 - A repeat or an update starts the countdown again, unless the update changes only the height.
-- A notice has had a whole turn once it has been read, since it lined up, for as long as its newest
-  contents need. If its countdown starts again then, it goes behind its equals, so that it can't cover
-  them forever. So does one whose importance changes, or that starts or stops being one that expires.
-  Each then has a whole turn to come.
+- A notice has had a whole turn once it has been read for all the time that it had when it lined up,
+  whatever it has said since. If its countdown starts again then, it goes behind its equals, so that it
+  can't cover them forever. So does one whose importance changes, or that starts or stops being one that
+  expires. Each then has a whole turn to come.
 - A notice that doesn't expire covers the less important ones until it's closed or updated.
 - Progress notices never merge, and an update never causes a merge. If updates have left several
   notices alike, a repeat is counted on the first in line.

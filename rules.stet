@@ -63,7 +63,7 @@ spec fn Stack.live_at(self, now: MonotonicTime) -> [Entry] {
   entries.with_item_at(0, Entry {
     ..front,
     time_left: left - time,
-    time_read: front.time_read + time,
+    turn_left: front.turn_left - time,
   })
 }
 

@@ -21,8 +21,9 @@ pub data Entry {
   time_left: Delay?,
   // How many posts it stands for.
   count: Size = 1,
-  // How long it has been read since it took its place in line.
-  time_read: Duration = 0s,
+  // What's left of the time that it had when it took its place in line. A repeat or an update
+  // starts its countdown again, but not this. It's unused for a notice that doesn't expire.
+  turn_left: Duration,
 }
 
 pub type Queue {
@@ -113,7 +114,8 @@ pub fn Queue.post(edit self, take notice: Notice) -> Id {
     @entries[at].count += 1
     @renew(at, notice)
   } else {
-    line_up(edit @entries, Entry { id, time_left: notice.duration(@pace), notice })
+    time_left = notice.duration(@pace)
+    line_up(edit @entries, Entry { id, notice, time_left, turn_left: time_left else 0s })
   }
 
   id
@@ -175,7 +177,7 @@ pub fn Queue.read_front(edit self, elapsed: Duration) {
     @end(0, :expired)
   } else {
     @entries[0].time_left = time_left - elapsed
-    @entries[0].time_read += elapsed
+    @entries[0].turn_left -= elapsed
   }
 }
 
@@ -204,10 +206,10 @@ fn Queue.renew(edit self, at: Int, take notice: Notice) {
   require 0 <= at < @entries.size
 
   time_left = notice.duration(@pace)
-  has_had_turn = time_left is some(duration) and @entries[at].time_read >= duration
+  has_had_turn = time_left is not none and @entries[at].turn_left <= 0s
   if has_had_turn or notice.rank() != @entries[at].notice.rank() {
     Entry { id, count, .. } = @entries.remove(at)
-    line_up(edit @entries, Entry { id, notice, time_left, count })
+    line_up(edit @entries, Entry { id, notice, time_left, count, turn_left: time_left else 0s })
   } else {
     @entries[at].notice = notice
     @entries[at].time_left = time_left

@@ -50,7 +50,7 @@ pub spec fn Queue.has_just_updated(self, live: [Entry], id: Id, notice: Notice) 
 spec fn Queue.has_just_renewed(self, live: [Entry], at: Int, notice: Notice, count: Int) -> Bool {
   earlier = live.get(at) else return false
   time_left = notice.duration(@pace)
-  has_turn_left = if time_left is some(turn) { earlier.time_read < turn } else { true }
+  has_turn_left = time_left is none or earlier.turn_left > 0s
   if has_turn_left and notice.rank() == earlier.notice.rank() {
     Size.of(count) is some(posts)
       and @entries == live.with_item_at(at, Entry { ..earlier, notice, time_left, count: posts })
@@ -63,7 +63,8 @@ spec fn Queue.has_just_renewed(self, live: [Entry], at: Int, notice: Notice, cou
 // to come, and the others are as they were.
 spec fn Queue.has_just_lined_up(self, others: [Entry], id: Id, notice: Notice, count: Int) -> Bool {
   posts = Size.of(count) else return false
-  entry = Entry { id, notice, time_left: notice.duration(@pace), count: posts, time_read: 0s }
+  time_left = notice.duration(@pace)
+  entry = Entry { id, notice, time_left, count: posts, turn_left: time_left else 0s }
   at = others.find_where(other => other.notice.rank() < notice.rank()) else others.size
   @entries == others[..at] + [entry] + others[at..]
 }

@@ -10,6 +10,8 @@ data Card {
   notice: Notice,
   // Among equals, the lowest ticket goes first.
   ticket: Int,
+  // What it held when it took that ticket.
+  notice_on_ticket: Notice,
   count: Int = 1,
   read_since_renewal: Duration = 0s,
   read_on_ticket: Duration = 0s,
@@ -103,9 +105,10 @@ fn Model.wait(edit self, delay: Duration) {
 
 fn Model.renew(edit self, index: Int, notice: Notice) {
   var card = Card { ..@cards[index], notice, read_since_renewal: 0s }
-  has_had_turn = @time_for(notice) is some(time) and card.read_on_ticket >= time
+  has_had_turn = @time_for(card.notice_on_ticket) is some(time) and card.read_on_ticket >= time
   if has_had_turn or class_of(notice) != class_of(@cards[index].notice) {
     card.ticket = @take_ticket()
+    card.notice_on_ticket = notice
     card.read_on_ticket = 0s
   }
 
@@ -122,7 +125,7 @@ fn Model.post(edit self, notice: Notice) -> Id {
     @renew(index, notice)
   } else {
     ticket = @take_ticket()
-    @cards.push(Card { id, notice, ticket })
+    @cards.push(Card { id, notice, ticket, notice_on_ticket: notice })
   }
 
   id
