@@ -52,3 +52,15 @@ test "a countdown that outlasts the clock is due at its last instant, and isn't 
   stack.advance(last_instant)
   expect endings(edit stack).is_empty() and stack.placements()[0].time_left == 3s
 }
+
+test "a caller who follows next_expiry isn't woken over and over by a notice that lasts for ever" {
+  var stack = Stack.new(), wakings = 0
+  for_ever = Duration.from_ms(Int.max_value())
+  stack.post(at(0s), Notice { ..plain("Offline"), lifetime: :exactly(for_ever) })
+  while stack.next_expiry() is some(due) and wakings < 100 {
+    stack.advance(due)
+    wakings += 1
+  }
+
+  expect wakings == 0 and stack.placements().size == 1
+}
