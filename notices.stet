@@ -284,13 +284,10 @@ pub fn Stack.next_expiry(self) -> MonotonicTime? {
       }
   }
 
-  // A caller who sleeps until then misses no expiry, and isn't woken for nothing. A time that's
-  // beyond the clock's last instant is given as that instant.
+  // A caller who sleeps until then misses no expiry, and isn't woken for nothing.
   claim if @is_arranged() {
     every time: MonotonicTime {
-      if time < MonotonicTime.distant_future() {
-        (result is some(due) and due <= time) == (@endings_at(time) != @queue.endings)
-      }
+      (result is some(due) and due <= time) == (@endings_at(time) != @queue.endings)
     }
   }
 
