@@ -86,7 +86,7 @@ These hold of the calls that you make, after any sequence of them, and for any `
   update of that same notice starts it afresh.
 - A notice expires at the first call by which its time is used up, and never sooner.
 - `next_expiry` is the first time at which a call would expire a notice, and is none exactly when no
-  countdown is running. A time beyond the clock's last instant is given as that instant.
+  call would: if no countdown is running, or it outlasts the clock.
 
 **Repeats, updates and order**
 - A post is merged exactly when it repeats a live notice. That one takes its contents, and its count

@@ -274,14 +274,14 @@ pub fn Stack.take_endings(edit self) -> List<Ending> {
   @queue.take_endings()
 }
 
-// Returns when to call `advance` if nothing else happens first, or none if no countdown is running.
+// Returns when to call `advance` if nothing else happens first, or none if nothing would ever
+// expire.
 pub fn Stack.next_expiry(self) -> MonotonicTime? {
   claim if @is_arranged() {
-    (result is not none)
-        == @queue.entries.any(entry => @is_readable(entry.id) and entry.time_left is not none)
-      and every entry in @queue.entries {
-        if @is_readable(entry.id) and entry.time_left is some(left) { result == @now + left }
-      }
+    every due: MonotonicTime {
+      (result == due)
+        == @queue.entries.any(entry => @is_readable(entry.id) and entry.time_left == due - @now)
+    }
   }
 
   // A caller who sleeps until then misses no expiry, and isn't woken for nothing.
@@ -292,7 +292,8 @@ pub fn Stack.next_expiry(self) -> MonotonicTime? {
   }
 
   if not @is_counting() { return none }
-  @now + try @queue.entries.first()?.time_left
+  left = try @queue.entries.first()?.time_left
+  if left <= MonotonicTime.distant_future() - @now { @now + left } else { none }
 }
 
 // Whether time counts against the front notice. It never counts against any other.

@@ -44,13 +44,22 @@ test "a flood of notices drains in order, and each gets all of its time" {
   }
 }
 
-test "a countdown that outlasts the clock is due at its last instant, and isn't cut short" {
+test "a countdown that outlasts the clock is never due, and isn't cut short" {
   var stack = Stack.new()
   last_instant = MonotonicTime.distant_future()
   stack.post(last_instant - 1s, plain("Saved"))
-  expect stack.next_expiry() == last_instant
+  expect stack.next_expiry() is none
   stack.advance(last_instant)
   expect endings(edit stack).is_empty() and stack.placements()[0].time_left == 3s
+}
+
+test "a countdown that ends at the clock's last instant is due then" {
+  var stack = Stack.new()
+  last_instant = MonotonicTime.distant_future()
+  id = stack.post(last_instant - 4s, plain("Saved"))
+  expect stack.next_expiry() == last_instant
+  stack.advance(last_instant)
+  expect endings(edit stack) == [(id, :expired)]
 }
 
 test "a caller who follows next_expiry isn't woken over and over by a notice that lasts for ever" {
