@@ -102,7 +102,8 @@ These hold of the calls that you make, after any sequence of them, and for any `
 - The notice under the pointer keeps its position, its height and its button labels until it ends or
   the pointer is no longer on it. So do the others, for as long as the pointer is anywhere on the fan.
 - Moving the pointer onto the pile doesn't move the front notice, and notices in a fan never overlap.
-- The pile is fanned out whenever the pointer is on a notice, and never while it's outside the fan.
+- The pile is fanned out whenever the pointer is on a notice, and never while it's outside the fan. A
+  closed pile opens only if the pointer is on it, and not where only its fan would reach.
 - A closed pile, or a fan that has just opened, shows the first notices in line, as many as the shape
   has room for, spaced by your `peek` or `gap`.
 - An open fan takes in those that a closed pile would show, at its far end, for as long as they fit.
@@ -118,7 +119,6 @@ The proofs assume the claims of Stet's standard library and of its `unicode` pac
 
 ## What's only tested
 - That characters are counted as a person sees them, and the default shape and pace.
-- That a closed pile stays closed when the pointer is beyond its end, where only its fan would reach.
 - The order among several notices that join an open fan in one call.
 - That over a whole session every notice does end once it's read or closed, and that one which keeps
   repeating lets the others through. The proofs cover each call on the way.

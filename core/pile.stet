@@ -202,12 +202,16 @@ fn piled_up(spread: [Slot], peek: Pixels) -> List<Slot> {
   claim result.size == spread.size and result.first() == spread.first()
   claim are_tucked(result, spread, peek)
   claim far_end(result) <= far_end(spread)
+  claim if spread.first() is some(front) {
+    far_end(result) == front.height + spread[1..].sum(slot => min(peek, slot.height))
+  }
 
   front = spread.first() else return []
   var slots: List<Slot> = [front], offset = 0
   for at, slot in spread[1..] {
     invariant slots.size == at + 1 and slots[0] == front and are_tucked(slots, spread, peek)
     invariant offset == slots[at].offset and offset + front.height <= spread[at].end()
+    invariant offset == spread[1..at + 1].sum(tucked => min(peek, tucked.height))
 
     offset += min(peek, slot.height)
     slots.push(Slot { id: slot.id, offset, height: front.height, buttons: [] })

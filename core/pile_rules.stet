@@ -50,10 +50,18 @@ spec fn are_piled(slots: [Slot], entries: [Entry], shape: Shape) -> Bool {
   }
 }
 
+// How far a closed pile of these entries extends.
+spec fn closed_reach(shown: [Entry], shape: Shape) -> Int {
+  front = shown.first() else return 0
+  front.notice.height + shown[1..].sum(entry => min(shape.peek, entry.notice.height))
+}
+
 // How a pile that wasn't held open looks, whether it's closed or has just fanned out.
 pub spec fn Pile.is_laid_afresh(self, entries: [Entry]) -> Bool {
   opaque
   are_chosen(@slots, entries, @shape)
+    and (@reach is not none)
+      == is_within(@pointer, @shape, closed_reach(entries[..@slots.size], @shape))
     and if @reach is some(reach) {
       are_spread(@slots, entries, @shape)
         and @slots.last() is some(last)
