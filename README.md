@@ -107,7 +107,7 @@ These hold of the calls that you make, after any sequence of them, and for any `
 - A closed pile, or a fan that has just opened, shows the first notices in line, as many as the shape
   has room for, spaced by your `peek` or `gap`.
 - An open fan takes in those that a closed pile would show, at its far end, for as long as they fit.
-  None gets in while one that's ahead of it in line has to wait.
+  They join in the order of the line, and none gets in while one that's ahead of it has to wait.
 - Each placement is of a different live notice, and has its contents, count and time left, and the right
   covered, hovered and enabled flags. `waiting_count` is the number of the others.
 
@@ -119,7 +119,6 @@ The proofs assume the claims of Stet's standard library and of its `unicode` pac
 
 ## What's only tested
 - That characters are counted as a person sees them, and the default shape and pace.
-- The order among several notices that join an open fan in one call.
 - That over a whole session every notice does end once it's read or closed, and that one which keeps
   repeating lets the others through. The proofs cover each call on the way.
 

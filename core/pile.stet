@@ -112,7 +112,10 @@ pub fn Pile.arrange(edit self, entries: [Entry], shape: Shape, pointer: Point?) 
   if @reach is some(reach) and is_over(pointer, shape, 0, reach) {
     var slots = @slots.filter(slot => entries.any(entry => entry.id == slot.id))
     if not slots.is_empty() {
+      spec kept = slots
       new_reach = add_arrivals(edit slots, reach, entries[..spread.size], shape)
+      prove nobody_jumps(kept, slots, entries)
+      prove are_in_line(slots, kept.size, entries)
       self = Pile { shape, pointer, slots, reach: new_reach }
       return
     }
@@ -140,7 +143,7 @@ fn add_arrivals(edit slots: List<Slot>, reach: Pixels, chosen: [Entry], shape: S
   proved require chosen.all_distinct(entry => entry.id) and slots.all_distinct(slot => slot.id)
   claim slots.starts_with(old slots) and are_spaced(slots, old slots.size, reach, result, shape)
   claim are_whole(slots, old slots.size, chosen) and nobody_jumps(old slots, slots, chosen)
-  claim slots.all_distinct(slot => slot.id)
+  claim slots.all_distinct(slot => slot.id) and are_in_line(slots, old slots.size, chosen)
   claim if chosen.find_where(entry => not is_shown(slots, entry)) is some(first) {
     result + shape.gap + chosen[first].notice.height > shape.max_height
   }
@@ -153,6 +156,7 @@ fn add_arrivals(edit slots: List<Slot>, reach: Pixels, chosen: [Entry], shape: S
     // Each of them is for a chosen entry that had no slot.
     invariant are_whole(slots, old slots.size, chosen) and slots.all_distinct(slot => slot.id)
     invariant every k in 0..at { is_shown(slots, chosen[k]) }
+    invariant are_in_line(slots, old slots.size, chosen) and nobody_jumps(old slots, slots, chosen)
 
     if slots.any(slot => slot.id == entry.id) { continue }
     slot = slot_after(end, entry, shape) else break

@@ -92,6 +92,7 @@ pub spec fn Pile.extends(self, before: Pile, entries: [Entry]) -> Bool {
     and are_spaced(@slots, kept.size, from, to, @shape)
     and are_whole(@slots, kept.size, entries)
     and nobody_jumps(kept, @slots, entries)
+    and are_in_line(@slots, kept.size, entries)
     and nobody_crowds_in(kept, @slots, entries, @shape)
     and nobody_is_left_out(@slots, to, entries, @shape)
 }
@@ -124,6 +125,19 @@ spec fn nobody_jumps(kept: [Slot], slots: [Slot], entries: [Entry]) -> Bool {
   every j, entry in entries {
     if is_shown(slots, entry) and not is_shown(kept, entry) {
       every i in 0..j { is_shown(slots, entries[i]) }
+    }
+  }
+}
+
+// The slots from `first` on are in the same order as their entries.
+spec fn are_in_line(slots: [Slot], first: Int, entries: [Entry]) -> Bool {
+  0 <= first and every near in first..slots.size {
+    every far in near + 1..slots.size {
+      every j, entry in entries {
+        if entry.id == slots[near].id {
+          every i in 0..j { entries[i].id != slots[far].id }
+        }
+      }
     }
   }
 }
