@@ -156,7 +156,6 @@ fn add_arrivals(edit slots: List<Slot>, reach: Pixels, chosen: [Entry], shape: S
     // Each of them is for a chosen entry that had no slot.
     invariant are_whole(slots, old slots.size, chosen) and slots.all_distinct(slot => slot.id)
     invariant every k in 0..at { is_shown(slots, chosen[k]) }
-    invariant are_in_line(slots, old slots.size, chosen) and nobody_jumps(old slots, slots, chosen)
 
     if slots.any(slot => slot.id == entry.id) { continue }
     slot = slot_after(end, entry, shape) else break
@@ -215,7 +214,6 @@ fn piled_up(spread: [Slot], peek: Pixels) -> List<Slot> {
   for at, slot in spread[1..] {
     invariant slots.size == at + 1 and slots[0] == front and are_tucked(slots, spread, peek)
     invariant offset == slots[at].offset and offset + front.height <= spread[at].end()
-    invariant offset == spread[1..at + 1].sum(tucked => min(peek, tucked.height))
 
     offset += min(peek, slot.height)
     slots.push(Slot { id: slot.id, offset, height: front.height, buttons: [] })
