@@ -33,7 +33,8 @@ demo/main.stet plays a longer session, and prints each step.
 
 ## Using it
 Report each event with its time. After each, handle `take_endings()`, draw `placements()`, and set
-one timer to call `advance` at `next_expiry()`. Calling `advance` on every frame works too.
+one timer to call `advance` at `next_expiry()`. Calling `advance` on every frame works too. Report any
+pending events before you advance, since time that has been counted isn't given back.
 
 | Call | What it does |
 |-|-|
@@ -54,8 +55,9 @@ that it grows away from. If that edge is at `top`, draw a box at `top + offset`,
 `y: mouse_y - top`. If it's at `bottom`, draw at `bottom - offset - height`, and pass
 `y: bottom - 1 - mouse_y`.
 
-**Order.** `:urgent` goes before `:normal`, and that before `:low`. Among equals, those that expire go
-first, oldest first. Up to three are shown, the front one covering the others, and the rest wait.
+**Order.** `:urgent` goes before `:normal`, and that before `:low`. At each importance, those that expire
+go before those that don't. Notices that are alike in both ways are *equals*, and the oldest goes first.
+Up to three are shown, the front one covering the others, and the rest wait.
 
 **Time.** Only the front notice counts down. It gets 2 s, plus 60 ms a character, plus 3 s if it has
 buttons, unless its `lifetime` is `:exactly(time)` or `:until_dismissed`. One that has `progress` has
@@ -68,8 +70,8 @@ its own button, as an Undo may.
 **The fan.** With the pointer on the pile, it fans out and all countdowns stop. Until the pointer
 leaves, nothing in it moves: a notice that ends leaves a hole, and a new one goes at the far end.
 
-A call can take time in proportion to the number of live notices. With 10,000 waiting, a post or an
-expiry takes about 20 µs.
+A call can take time in proportion to the number of live notices, times the number that are shown. With
+three shown and 10,000 waiting, a post or an expiry takes 20 to 30 µs.
 
 ## What's proved
 These hold of the calls that you make, after any sequence of them, and for any `Shape` and `Pace`.
@@ -83,7 +85,8 @@ These hold of the calls that you make, after any sequence of them, and for any `
 - A notice gets the time that its `lifetime` and your pace call for.
 - A countdown goes down by exactly the time that its notice was at the front of a closed pile in a
   visible window. So time spent waiting, covered, hovered or hidden never counts. Only a repeat or an
-  update of that same notice starts it afresh.
+  update of that same notice starts it afresh. An event that's reported after a later one counts as
+  happening at that later time.
 - A notice expires at the first call by which its time is used up, and never sooner.
 - `next_expiry` is the first time at which a call would expire a notice, and is none exactly when no
   call would: if no countdown is running, or it outlasts the clock.
@@ -95,13 +98,15 @@ These hold of the calls that you make, after any sequence of them, and for any `
   Its countdown starts again if anything but its height has changed.
 - A new notice lines up behind its equals. One that's repeated or updated keeps its place, unless it has
   had a whole turn, changes its importance, or starts or stops being one that expires. Then it lines up
-  again, with a whole turn to come. No call changes the other notices' contents, counts or order.
+  again, with a whole turn to come. A turn is the time that it had when it lined up, and only reading
+  uses it up. No call changes the other notices' contents, counts or order.
 - While the pile is closed, no live notice is more important than the one in front.
 
 **Layout**
-- The notice under the pointer keeps its position, its height and its button labels until it ends or
-  the pointer is no longer on it. So do the others, for as long as the pointer is anywhere on the fan.
+- In an open fan, the notice under the pointer keeps its position, its height and its button labels until
+  it ends or the pointer is no longer on it. So do the others, while the pointer is anywhere on the fan.
 - Moving the pointer onto the pile doesn't move the front notice, and notices in a fan never overlap.
+  The covered ones do move as it opens, even if the pointer is on one's strip.
 - The pile is fanned out whenever the pointer is on a notice, and never while it's outside the fan. A
   closed pile opens only if the pointer is on it, and not where only its fan would reach.
 - A closed pile, or a fan that has just opened, shows the first notices in line, as many as the shape
@@ -120,7 +125,7 @@ The proofs assume the claims of Stet's standard library and of its `unicode` pac
 ## What's only tested
 - That characters are counted as a person sees them, and the default shape and pace.
 - That over a whole session every notice does end once it's read or closed, and that one which keeps
-  repeating lets the others through. The proofs cover each call on the way.
+  repeating lets its equals through. The proofs cover each call on the way.
 
 Examples test these. Generated sessions are also held to the rules in NOTES.md (tests/sessions.tests),
 and compared with a plain model on everything that a caller can see (tests/model.tests).

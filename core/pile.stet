@@ -87,8 +87,8 @@ pub fn Pile.is_hovered(self, slot: Slot) -> Bool {
 
 // Brings the pile up to date. While the pointer stays on the fan, nothing in it moves: a notice
 // that leaves leaves a hole, and one that arrives goes at the far end. That protects the button
-// that the pointer is heading for as well as the one that it's on, and a double click can't hit two
-// notices.
+// that the pointer is heading for as well as the one that it's on. A fan whose last notice has left
+// starts again at the edge, which is the only time that a double click can hit two notices in it.
 pub fn Pile.arrange(edit self, entries: [Entry], shape: Shape, pointer: Point?) {
   proved require entries.all_distinct(entry => entry.id)
   claim @shape == shape and @pointer == pointer and @shows(entries)
