@@ -5,6 +5,9 @@ pub fn at(time: Duration) -> MonotonicTime { MonotonicTime.distant_past() + 1h +
 // A place on the pile's center line.
 pub fn point(y: Int) -> Point { Point { x: 180, y } }
 
+// A place toward the pile's right side, where the buttons are.
+pub fn aim(y: Int) -> Point { Point { x: 300, y } }
+
 // A notice that expires after four seconds of reading.
 pub fn plain(text: Str) -> Notice { Notice { text, height: 40, lifetime: :exactly(4s) } }
 
@@ -15,4 +18,14 @@ pub fn endings(edit stack: Stack) -> List<(Id, Reason)> {
 // The id, offset and height of each notice that's shown.
 pub fn boxes(stack: Stack) -> List<(Id, Int, Int)> {
   stack.placements().map(placed => (placed.id, Int(placed.offset), Int(placed.height)))
+}
+
+// The text and offset of each notice that's shown.
+pub fn offsets(stack: Stack) -> List<(Text, Int)> {
+  stack.placements().map(placed => (placed.notice.text, Int(placed.offset)))
+}
+
+// The text of the notice that's under the pointer.
+pub fn hovered(stack: Stack) -> Text? {
+  stack.placements().first_where(placed => placed.is_hovered)?.notice.text
 }
