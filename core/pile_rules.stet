@@ -88,13 +88,14 @@ pub spec fn Pile.extends(self, before: Pile, entries: [Entry]) -> Bool {
   kept = before.slots.filter(slot => entries.any(entry => entry.id == slot.id))
   before.reach is some(from)
     and @reach is some(to)
+    and @pointer is some(point)
     and @slots.starts_with(kept)
     and are_spaced(@slots, kept.size, from, to, @shape)
     and are_whole(@slots, kept.size, entries)
     and nobody_jumps(kept, @slots, entries)
     and are_in_line(@slots, kept.size, entries)
     and nobody_crowds_in(kept, @slots, entries, @shape)
-    and nobody_is_left_out(@slots, to, entries, @shape)
+    and nobody_is_left_out(@slots, entries, @shape, point)
 }
 
 spec fn is_shown(slots: [Slot], entry: Entry) -> Bool { slots.any(slot => slot.id == entry.id) }
@@ -149,10 +150,27 @@ spec fn nobody_crowds_in(kept: [Slot], slots: [Slot], entries: [Entry], shape: S
   }
 }
 
-// If a closed pile would show the first entry that's waiting, it doesn't fit beyond the reach.
-spec fn nobody_is_left_out(slots: [Slot], reach: Int, entries: [Entry], shape: Shape) -> Bool {
+// If a closed pile would show the first entry that's waiting, the fan has no place for it.
+spec fn nobody_is_left_out(slots: [Slot], entries: [Entry], shape: Shape, point: Point) -> Bool {
   first = entries.find_where(entry => not is_shown(slots, entry)) else return true
   if every i in 0..=first { has_room(entries, shape, i) } {
-    reach + shape.gap + entries[first].notice.height > shape.max_height
+    not has_place(slots, entries[first].notice.height, shape, point)
   }
+}
+
+spec fn has_place(slots: [Slot], height: Int, shape: Shape, point: Point) -> Bool {
+  any offset in 0..shape.max_height { is_place(offset, slots, height, shape, point) }
+}
+
+// Whether a box there is within the shape, and a gap clear of the pointer and of each slot.
+spec fn is_place(offset: Int, slots: [Slot], height: Int, shape: Shape, point: Point) -> Bool {
+  0 <= offset
+    and offset + height <= shape.max_height
+    and is_clear(offset, height, point.y, 1, shape)
+    and every slot in slots { is_clear(offset, height, slot.offset, slot.height, shape) }
+}
+
+// Whether two boxes are at least a gap apart.
+spec fn is_clear(offset: Int, height: Int, other: Int, other_height: Int, shape: Shape) -> Bool {
+  offset + height + shape.gap <= other or other + other_height + shape.gap <= offset
 }
