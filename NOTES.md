@@ -5,10 +5,6 @@
   has ended. If Retry on the only notice posts "Uploading" with a Cancel button, a double click cancels
   it. An empty fan could keep its hole instead, but the next notice would then float away from the
   edge, or wait unseen if it didn't fit.
-- **Should a resting pointer be able to keep urgent news away?** It can here, since holes aren't
-  refilled. In the default shape, once eleven 40-pixel notices have come and gone beside a hovered one,
-  nothing else is shown until the pointer leaves. Refilling holes would show it, but could put a new
-  button where the user was about to click.
 
 ## Rules that must always hold
 1. Every notice that I post ends exactly once: as expired, dismissed, acted on or merged.
@@ -18,6 +14,8 @@
 5. Fanning out doesn't move the button that I was aiming at, and leaves no notice on top of another.
 6. A repeat is counted on the notice that it repeats, and nothing else is ever merged.
 7. Unless I'm holding the pile open, a less important notice is never in front of a more important one.
+8. A notice that a closed pile would show never waits while the open fan has a place for it and shows
+   all those ahead of it.
 
 ## Other rules
 - One call expires at most one notice. The next one's countdown starts at that call, however late it
@@ -45,8 +43,9 @@
 - Hovering pauses the whole pile, for as long as the pointer stays.
 - A notice's box and buttons wait while it's held in a fan, though its text and progress change at once.
   A button that an update withdrew stays where it is, disabled.
-- An open fan takes in any notice that a closed pile would show, even past `max_shown`, if it fits at
-  the far end. Otherwise that notice waits until the pointer leaves, however important it is.
+- An open fan takes in any notice that a closed pile would show, even past `max_shown`, if it has a place
+  for it. Otherwise that notice waits, however important it is, and so do those behind it.
+- A fan grows to cover a notice that joins it, and doesn't shrink while it's open.
 - The fan stays open over its gaps and holes. Once its last notice has ended, it starts again at the
   edge, so a waiting notice can then appear under the pointer.
 - A new shape doesn't move or trim an open fan.

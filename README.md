@@ -68,7 +68,10 @@ it. Set `merging` to `:by_key(key)` to merge different texts, or to `:kept_apart
 its own button, as an Undo may.
 
 **The fan.** With the pointer on the pile, it fans out and all countdowns stop. Until the pointer
-leaves, nothing in it moves: a notice that ends leaves a hole, and a new one goes at the far end.
+leaves, nothing in it moves: a notice that ends leaves a hole, and a new one goes at the far end. If it
+doesn't fit there, it takes the *place* nearest the edge: an offset at which it ends within `max_height`,
+and is at least `gap` clear of every shown notice and of the pointer, which counts as one pixel high.
+With no place it waits, and joins at the first call that gives it one, even a move of the pointer.
 
 A call can take time in proportion to the number of live notices, times the number that are shown. With
 three shown and 10,000 waiting, a post or an expiry takes 20 to 30 µs.
@@ -111,8 +114,9 @@ These hold of the calls that you make, after any sequence of them, and for any `
   closed pile opens only if the pointer is on it, and not where only its fan would reach.
 - A closed pile, or a fan that has just opened, shows the first notices in line, as many as the shape
   has room for, spaced by your `peek` or `gap`.
-- An open fan takes in those that a closed pile would show, at its far end, for as long as they fit.
-  They join in the order of the line, and none gets in while one that's ahead of it has to wait.
+- An open fan takes in those that a closed pile would show, for as long as it has a place for them: at
+  its far end if they fit, and otherwise at the place nearest the edge. It grows just enough to cover
+  them. They join in the order of the line, and none gets in while one that's ahead of it has to wait.
 - Each placement is of a different live notice, and has its contents, count and time left, and the right
   covered, hovered and enabled flags. `waiting_count` is the number of the others.
 

@@ -86,9 +86,10 @@ pub fn Pile.is_hovered(self, slot: Slot) -> Bool {
 }
 
 // Brings the pile up to date. While the pointer stays on the fan, nothing in it moves: a notice
-// that leaves leaves a hole, and one that arrives goes at the far end. That protects the button
-// that the pointer is heading for as well as the one that it's on. A fan whose last notice has left
-// starts again at the edge, which is the only time that a double click can hit two notices in it.
+// that leaves leaves a hole, and one that arrives only fills a hole if the far end has no room.
+// That protects the button that the pointer is heading for as well as the one that it's on. A fan
+// whose last notice has left starts again at the edge, which is the only time that a double click
+// can hit two notices in it.
 pub fn Pile.arrange(edit self, entries: [Entry], shape: Shape, pointer: Point?) {
   proved require entries.all_distinct(entry => entry.id)
   claim @shape == shape and @pointer == pointer and @shows(entries)
@@ -109,13 +110,10 @@ pub fn Pile.arrange(edit self, entries: [Entry], shape: Shape, pointer: Point?) 
   claim if old @reach is none and not entries.is_empty() { is_front_for(@slots[0], entries[0]) }
 
   spread = spread_out(entries, shape)
-  if @reach is some(reach) and is_over(pointer, shape, 0, reach) {
+  if @reach is some(reach) and pointer is some(point) and is_over(point, shape, 0, reach) {
     var slots = @slots.filter(slot => entries.any(entry => entry.id == slot.id))
     if not slots.is_empty() {
-      spec kept = slots
-      new_reach = add_arrivals(edit slots, reach, entries[..spread.size], shape)
-      prove nobody_jumps(kept, slots, entries)
-      prove are_in_line(slots, kept.size, entries)
+      new_reach = add_arrivals(edit slots, reach, entries[..spread.size], shape, point)
       self = Pile { shape, pointer, slots, reach: new_reach }
       return
     }
@@ -139,28 +137,42 @@ fn far_end(slots: [Slot]) -> Int {
 
 // Adds those of the chosen that the fan lacks, while there's room, and returns its new reach. This
 // may go past max_shown, or a pointer that was left on a full pile would keep urgent news away.
-fn add_arrivals(edit slots: List<Slot>, reach: Pixels, chosen: [Entry], shape: Shape) -> Pixels {
+fn add_arrivals(
+  edit slots: List<Slot>,
+  reach: Pixels,
+  chosen: [Entry],
+  shape: Shape,
+  point: Point,
+) -> Pixels {
   proved require chosen.all_distinct(entry => entry.id) and slots.all_distinct(slot => slot.id)
-  claim slots.starts_with(old slots) and are_spaced(slots, old slots.size, reach, result, shape)
-  claim are_whole(slots, old slots.size, chosen) and nobody_jumps(old slots, slots, chosen)
-  claim slots.all_distinct(slot => slot.id) and are_in_line(slots, old slots.size, chosen)
+  proved require are_apart(slots) and far_end(slots) <= reach and 0 <= point.y < reach
+  claim slots.all_distinct(slot => slot.id) and are_apart(slots)
+  claim result == reach_over(slots, reach)
+  claim only_adds(old slots, slots, chosen) and nobody_jumps(old slots, slots, chosen)
+  claim are_placed(old slots, slots, reach, chosen, shape, point)
   claim if chosen.find_where(entry => not is_shown(slots, entry)) is some(first) {
-    result + shape.gap + chosen[first].notice.height > shape.max_height
+    not has_place(slots, chosen[first].notice.height, shape, point)
   }
 
   var end = reach
   for at, entry in chosen {
-    // The arrivals so far run from the old reach to `end`.
-    invariant slots.starts_with(old slots) and are_spaced(slots, old slots.size, reach, end, shape)
-
-    // Each of them is for a chosen entry that had no slot.
-    invariant are_whole(slots, old slots.size, chosen) and slots.all_distinct(slot => slot.id)
+    invariant slots.all_distinct(slot => slot.id) and are_apart(slots)
+    invariant end == reach_over(slots, reach)
+    invariant only_adds(old slots, slots, chosen[..at])
     invariant every k in 0..at { is_shown(slots, chosen[k]) }
+    invariant are_placed(old slots, slots, reach, chosen, shape, point)
 
     if slots.any(slot => slot.id == entry.id) { continue }
-    slot = slot_after(end, entry, shape) else break
-    end = slot.end()
-    slots.push(slot)
+    slot = slot_after(end, entry, shape) else slot_in_hole(slots, entry, shape, point) else break
+    end = max(end, slot.end())
+    index = slots.find_where(other => other.offset > slot.offset) else slots.size
+    prove is_best_place(slot, slots, reach, shape, point)
+    proof joins_last(old slots, slots, chosen, at, slot, index)
+    spec others = slots
+    spec added = slot
+    slots.insert(index, slot)
+    prove slots == others[..index] + [added] + others[index..]
+    prove every other in slots { other == added or others.has(other) }
   }
 
   end
@@ -191,6 +203,46 @@ fn spread_out(entries: [Entry], shape: Shape) -> List<Slot> {
 fn slot_after(end: Size, entry: Entry, shape: Shape) -> Slot? {
   offset = end + shape.gap
   if offset + entry.notice.height <= shape.max_height { slot_at(offset, entry) } else { none }
+}
+
+// Returns the slot nearest the edge that's a gap clear of the others and of the pointer, or none if
+// there's no room for one.
+fn slot_in_hole(slots: [Slot], entry: Entry, shape: Shape, point: Point) -> Slot? {
+  proved require are_apart(slots) and Pixels.of(point.y) is not none
+  claim if result is some(slot) {
+    is_whole(slot, entry) and is_nearest_place(slot, slots, shape, point)
+  } else {
+    not has_place(slots, entry.notice.height, shape, point)
+  }
+
+  height = entry.notice.height
+  var offset = clear_of(0, height, point.y, 1, shape)
+  for at, slot in slots {
+    // This offset is clear of the pointer and of the slots so far, and no smaller one is a place.
+    invariant is_clear(offset, height, point.y, 1, shape)
+    invariant every k in 0..at {
+      is_clear(offset, height, slots[k].offset, slots[k].height, shape)
+    }
+
+    invariant every nearer in 0..offset { not is_place(nearer, slots, height, shape, point) }
+
+    offset = clear_of(offset, height, slot.offset, slot.height, shape)
+    offset = clear_of(offset, height, point.y, 1, shape)
+  }
+
+  if offset + height <= shape.max_height { slot_at(offset, entry) } else { none }
+}
+
+// Returns the first offset, from this one on, at which a box is a gap clear of the other box.
+fn clear_of(
+  offset: Size,
+  height: Extent,
+  other: Pixels,
+  other_height: Extent,
+  shape: Shape,
+) -> Size {
+  if offset + height + shape.gap <= other { return offset }
+  max(offset, other + other_height + shape.gap)
 }
 
 fn slot_at(offset: Pixels, entry: Entry) -> Slot {

@@ -81,7 +81,7 @@ spec fn are_tucked(slots: [Slot], spread: [Slot], peek: Int) -> Bool {
   }
 }
 
-// How a fan that was held open looks: its live notices are as they were, and any others follow
+// How a fan that was held open looks: its live notices are as they were, and any others have joined
 // them.
 pub spec fn Pile.extends(self, before: Pile, entries: [Entry]) -> Bool {
   opaque
@@ -89,36 +89,72 @@ pub spec fn Pile.extends(self, before: Pile, entries: [Entry]) -> Bool {
   before.reach is some(from)
     and @reach is some(to)
     and @pointer is some(point)
-    and @slots.starts_with(kept)
-    and are_spaced(@slots, kept.size, from, to, @shape)
-    and are_whole(@slots, kept.size, entries)
+    and to == reach_over(@slots, from)
+    and only_adds(kept, @slots, entries)
+    and are_placed(kept, @slots, from, entries, @shape, point)
     and nobody_jumps(kept, @slots, entries)
-    and are_in_line(@slots, kept.size, entries)
     and nobody_crowds_in(kept, @slots, entries, @shape)
     and nobody_is_left_out(@slots, entries, @shape, point)
 }
 
 spec fn is_shown(slots: [Slot], entry: Entry) -> Bool { slots.any(slot => slot.id == entry.id) }
 
-// The slots from `first` on go from one reach to the other, with a gap before each, and all fit.
-spec fn are_spaced(slots: [Slot], first: Int, from: Int, to: Int, shape: Shape) -> Bool {
-  0 <= first <= slots.size
-    and to == (if slots.size == first { from } else { slots[slots.size - 1].end() })
-    and every i in first..slots.size {
-      slots[i].offset == shape.gap + (if i == first { from } else { slots[i - 1].end() })
-        and slots[i].end() <= shape.max_height
-    }
+// How far a fan of that reach extends once it has grown to cover the slots.
+spec fn reach_over(slots: [Slot], reach: Int) -> Int {
+  if slots.last() is some(last) { max(reach, last.offset + last.height) } else { reach }
 }
 
-// The slots from `first` on have all of their entries' height and buttons.
-spec fn are_whole(slots: [Slot], first: Int, entries: [Entry]) -> Bool {
-  0 <= first and every i in first..slots.size {
-    any entry in entries {
-      entry.id == slots[i].id
-        and entry.notice.height == slots[i].height
-        and entry.notice.buttons == slots[i].buttons
+// The kept slots are all still there, and each of the others shows the whole of an entry.
+spec fn only_adds(kept: [Slot], slots: [Slot], entries: [Entry]) -> Bool {
+  (every slot in kept { slots.has(slot) }) and every slot in slots {
+    kept.has(slot) or entries.any(entry => is_whole(slot, entry))
+  }
+}
+
+spec fn is_whole(slot: Slot, entry: Entry) -> Bool {
+  slot.id == entry.id
+    and slot.height == entry.notice.height
+    and slot.buttons == entry.notice.buttons
+}
+
+// The entries that were let in took their places one by one, in the order of the line.
+spec fn are_placed(
+  kept: [Slot],
+  slots: [Slot],
+  reach: Int,
+  entries: [Entry],
+  shape: Shape,
+  point: Point,
+) -> Bool {
+  every i, entry in entries {
+    every slot in slots {
+      if slot.id == entry.id and not kept.has(slot) {
+        is_best_place(slot, already_there(kept, slots, entries[..i]), reach, shape, point)
+      }
     }
   }
+}
+
+// The slots that an entry finds in the fan when it joins behind those ahead of it.
+spec fn already_there(kept: [Slot], slots: [Slot], ahead: [Entry]) -> [Slot] {
+  opaque
+  slots.filter(slot => kept.has(slot) or ahead.any(entry => entry.id == slot.id))
+}
+
+// The slot is at the fan's far end if it fits there, and otherwise as near the edge as it can be.
+spec fn is_best_place(slot: Slot, others: [Slot], reach: Int, shape: Shape, point: Point) -> Bool {
+  opaque
+  far_offset = reach_over(others, reach) + shape.gap
+  if far_offset + slot.height <= shape.max_height {
+    slot.offset == far_offset
+  } else {
+    is_nearest_place(slot, others, shape, point)
+  }
+}
+
+spec fn is_nearest_place(slot: Slot, others: [Slot], shape: Shape, point: Point) -> Bool {
+  is_place(slot.offset, others, slot.height, shape, point)
+    and every nearer in 0..slot.offset { not is_place(nearer, others, slot.height, shape, point) }
 }
 
 // An entry has been let in only if all those ahead of it in line are shown.
@@ -126,19 +162,6 @@ spec fn nobody_jumps(kept: [Slot], slots: [Slot], entries: [Entry]) -> Bool {
   every j, entry in entries {
     if is_shown(slots, entry) and not is_shown(kept, entry) {
       every i in 0..j { is_shown(slots, entries[i]) }
-    }
-  }
-}
-
-// The slots from `first` on are in the same order as their entries.
-spec fn are_in_line(slots: [Slot], first: Int, entries: [Entry]) -> Bool {
-  0 <= first and every near in first..slots.size {
-    every far in near + 1..slots.size {
-      every j, entry in entries {
-        if entry.id == slots[near].id {
-          every i in 0..j { entries[i].id != slots[far].id }
-        }
-      }
     }
   }
 }
@@ -173,4 +196,42 @@ spec fn is_place(offset: Int, slots: [Slot], height: Int, shape: Shape, point: P
 // Whether two boxes are at least a gap apart.
 spec fn is_clear(offset: Int, height: Int, other: Int, other_height: Int, shape: Shape) -> Bool {
   offset + height + shape.gap <= other or other + other_height + shape.gap <= offset
+}
+
+// The entry at `at` finds all the slots so far, and its own is no concern of those ahead of it.
+proof fn joins_last(
+  kept: [Slot],
+  slots: [Slot],
+  entries: [Entry],
+  at: Int,
+  slot: Slot,
+  index: Int,
+) {
+  require 0 <= at < entries.size and 0 <= index <= slots.size
+  require only_adds(kept, slots, entries[..at]) and not kept.has(slot)
+  require every k in 0..at { entries[k].id != slot.id }
+
+  spec joined = slots[..index] + [slot] + slots[index..]
+
+  claim already_there(kept, joined, entries[..at]) == slots
+  claim every k in 0..at {
+    already_there(kept, joined, entries[..k]) == already_there(kept, slots, entries[..k])
+  }
+
+  prove every k in 0..=at {
+    already_there(kept, joined, entries[..k]) == already_there(kept, slots, entries[..k])
+  } by {
+    ignores(kept, slots, entries[..k], slot, index)
+  }
+
+  prove already_there(kept, slots, entries[..at]) == slots
+}
+
+proof fn ignores(kept: [Slot], slots: [Slot], ahead: [Entry], slot: Slot, index: Int) {
+  require 0 <= index <= slots.size and not kept.has(slot)
+  require every entry in ahead { entry.id != slot.id }
+  claim already_there(kept, slots[..index] + [slot] + slots[index..], ahead)
+    == already_there(kept, slots, ahead)
+
+  prove slots[..index] + slots[index..] == slots
 }

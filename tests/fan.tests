@@ -115,9 +115,10 @@ test "in an open fan, a small arrival waits behind one that doesn't fit" {
   stack.move_pointer(at(0s), point(10))
   stack.dismiss(at(1s), b)
   stack.dismiss(at(1s), c)
+  stack.move_pointer(at(1s), point(100))
 
-  // A closed pile would show both, but past the holes there's only room for the small one.
-  tall = stack.post(at(2s), Notice { ..plain("tall"), height: 60 })
+  // A closed pile would show both, but beside the pointer there's only room for the small one.
+  tall = stack.post(at(2s), Notice { ..plain("tall"), height: 92 })
   small = stack.post(at(2s), Notice { ..plain("small"), height: 10 })
   expect boxes(stack) == [(a, 0, 40)] and stack.waiting_count() == 2
   stack.dismiss(at(3s), tall)

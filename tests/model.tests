@@ -147,18 +147,33 @@ fn Model.fresh_fan(self) -> List<Frame> {
   frames.filter(frame => frame.offset == 0 or frame.end() <= @shape.max_height)
 }
 
+// Where a notice joins an open fan. If the far end has no room, this tries every pixel.
+fn Model.place_for(self, height: Int, reach: Int) -> Int? {
+  if reach + @shape.gap + height <= @shape.max_height { return reach + @shape.gap }
+  for offset in 0..=@shape.max_height - height {
+    from = offset - @shape.gap
+    to = offset + height + @shape.gap
+    is_taken = @frames.any(frame => frame.offset < to and from < frame.end())
+    if not is_taken and not @is_pointing(from, to) { return offset }
+  }
+
+  none
+}
+
 fn Model.lay_out(edit self) {
   @cards.sort_by(card => (class_of(card.notice), card.ticket))
   @frames = @frames.filter(frame => @position(frame.id) is not none)
   fan = @fresh_fan()
   if @fan_end is some(end) and @is_pointing(0, end) and not @frames.is_empty() {
-    arrivals = fan.filter(frame => @frames.all(held => held.id != frame.id))
-    for i, arrival in arrivals {
-      offset = end + @shape.gap + arrivals[..i].sum(ahead => ahead.height + @shape.gap)
-      if offset + arrival.height <= @shape.max_height { @frames.push(Frame { ..arrival, offset }) }
+    var reach = end
+    for arrival in fan.filter(frame => @frames.all(held => held.id != frame.id)) {
+      offset = @place_for(arrival.height, reach) else break
+      @frames.push(Frame { ..arrival, offset })
+      reach = max(reach, far_end(@frames))
     }
 
-    @fan_end = max(end, far_end(@frames))
+    @frames.sort_by(frame => frame.offset)
+    @fan_end = reach
     return
   }
 
