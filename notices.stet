@@ -81,6 +81,9 @@ pub type Stack {
     }
   }
 
+  // The second click of a double click doesn't land on another notice.
+  claim every pub method { @pile.spares_pointer(old @pile, @queue.entries) }
+
   // Only a post or an update can start a countdown afresh.
   claim every pub method except [post, update, take_endings] {
     if (old self).is_arranged() {

@@ -14,6 +14,20 @@ pub spec fn Pile.holds_open(self, before: Pile, entries: [Entry]) -> Bool {
     and before.slots.any(slot => entries.any(entry => entry.id == slot.id))
 }
 
+// While the pointer stays on a fan, no new notice appears under it, unless all that the fan showed
+// have ended and it has no place for the first in line.
+pub spec fn Pile.spares_pointer(self, before: Pile, entries: [Entry]) -> Bool {
+  if before.reach is some(reach) and @pointer is some(point) and is_within(point, @shape, reach) {
+    every slot in @slots {
+      if is_under(point, @shape, slot) and not before.slots.has(slot) {
+        not entries.any(entry => is_shown(before.slots, entry))
+          and entries.first() is some(first)
+          and not has_place([], first.notice.height, @shape, point)
+      }
+    }
+  }
+}
+
 // Where the notice that follows these starts, in a fan that has just opened.
 spec fn fan_offset(ahead: [Entry], shape: Shape) -> Int {
   ahead.sum(entry => entry.notice.height + shape.gap)

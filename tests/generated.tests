@@ -16,7 +16,7 @@ pub type Action =
 
 pub data Step { delay: u8, action: Action }
 
-const delays: List<Duration> = [0s, 0s, 1us, 500ms, 1s, 1s, 2s, 1h, -1s]
+const delays: List<Duration> = [0s, 0s, 1us, 250ms, 499999us, 500ms, 1s, 1s, 2s, 1h, -1s]
 const button_rows: List<List<Text>> = [["Undo"], ["Open"], ["Open", "Undo"]]
 
 // The time since the previous step, which is negative for an event that's reported late.
@@ -69,6 +69,25 @@ pub fn busy_session(seed: u64) -> List<Step> {
       15 => :leave
       16 => :set_visible(number >= 64)
       17 => :resize(number)
+      else => :advance
+    }
+
+    Step { delay: u8(rng.below(256)), action }
+  })
+}
+
+// A session in which the pointer stays near the edge, and notices are closed as fast as they come,
+// so that fans are often empty or full of holes.
+pub fn clicking_session(seed: u64) -> List<Step> {
+  var rng = random.new(seed)
+  List.filled_by(100, _ => {
+    number = u8(rng.below(256))
+    action: Action = match rng.below(20) {
+      0..=4 => :post(u16(rng.below(60_000)))
+      5..=13 => :dismiss(number & 0b1111_1001)
+      14..=16 => :point_at(number / 4)
+      17 => :resize(number)
+      18 => :set_visible(number >= 64)
       else => :advance
     }
 

@@ -1,7 +1,9 @@
 // Plays generated sessions through the public calls. A watcher keeps its own books from what was
 // posted and what was drawn, and holds the stack to the rules in NOTES.md after every step.
 import notices { Id, Notice, Placement, Point, Reason, Shape, Stack }
-import ./generated { Action, Step, busy_session, label_from, notice_from, point_from, shape_from }
+import ./generated {
+  Action, Step, busy_session, clicking_session, label_from, notice_from, point_from, shape_from,
+}
 import ./helpers { at, endings }
 
 data Live { id: Id, notice: Notice, count: Int = 1, time_read: Duration = 0s }
@@ -30,6 +32,10 @@ type Watcher {
   live: List<Live> = [],
   // The endings that this step should report.
   due: List<(Id, Reason)> = [],
+  // The furthest that the open fan has been drawn, or 0 if the pile is closed.
+  reach: Int = 0,
+  // The time of the latest step that began with a notice on show.
+  last_shown: Duration = 0s,
 }
 
 fn Watcher.is_under_pointer(self, placed: Placement) -> Bool {
@@ -180,6 +186,41 @@ fn Watcher.check_aim(self, before: [Placement]) {
   }
 }
 
+fn Watcher.fits_beside(self, point: Point, height: Int) -> Bool {
+  height <= min(point.y - @shape.gap, @shape.max_height)
+    or point.y + 1 + @shape.gap + height <= @shape.max_height
+}
+
+// Whether the fan that was open before this step has to be open still, given who is left of it.
+fn Watcher.is_fan_held(self, kept: [Placement]) -> Bool {
+  point = @pointer else return false
+  if not (0 <= point.x < @shape.width and 0 <= point.y < @reach) { return false }
+  if not kept.is_empty() { return true }
+  shown = @stack.placements()
+  @now - @last_shown < 500ms and (shown.is_empty() or @fits_beside(point, shown[0].height))
+}
+
+// In a fan that's held open, a second click can only land on a notice that was there already.
+fn Watcher.check_arrivals(edit self, before: [Placement]) {
+  if not before.is_empty() { @last_shown = @now }
+  kept = before.filter(placed => @live.any(live => live.id == placed.id))
+  shown = @stack.placements()
+  if @is_fan_held(kept) {
+    expect shown.all(placed => not placed.is_hovered or kept.any(held => held.id == placed.id))
+    expect kept.all(
+      held => shown.any(placed => placed.id == held.id and placed.offset == held.offset)
+    )
+    expect @stack.is_fanned_out()
+  } else {
+    expect not (shown.is_empty() and @stack.is_fanned_out())
+    @reach = 0
+  }
+
+  if @stack.is_fanned_out() and shown.last() is some(last) {
+    @reach = max(@reach, last.offset + last.height)
+  }
+}
+
 fn Watcher.play(edit self, step: Step) {
   before = @stack.placements()
   delay = step.duration()
@@ -189,6 +230,7 @@ fn Watcher.play(edit self, step: Step) {
   @check_books()
   @check_layout()
   @check_aim(before)
+  @check_arrivals(before)
 }
 
 // Once the user looks on and closes only what asks to be closed, everything ends.
@@ -222,3 +264,7 @@ fn play_session(steps: [Step]) {
 test "the rules hold in any session" (steps: List<Step>) { play_session(steps) }
 
 test "the rules hold in long, busy sessions" (seed: u64) { play_session(busy_session(seed)) }
+
+test "the rules hold when notices are closed as they come" (seed: u64) {
+  play_session(clicking_session(seed))
+}
