@@ -1,10 +1,7 @@
 # Notes
 
 ## Open questions about the spec
-- **May a notice appear under the pointer just after a click?** It does here once the fan's last notice
-  has ended. If Retry on the only notice posts "Uploading" with a Cancel button, a double click cancels
-  it. An empty fan could keep its hole instead, but the next notice would then float away from the
-  edge, or wait unseen if it didn't fit.
+None.
 
 ## Rules that must always hold
 1. Every notice that I post ends exactly once: as expired, dismissed, acted on or merged.
@@ -16,6 +13,9 @@
 7. Unless I'm holding the pile open, a less important notice is never in front of a more important one.
 8. A notice that a closed pile would show never waits while the open fan has a place for it and shows
    all those ahead of it.
+9. No notice joins an open fan under my pointer or on top of another, and its joining moves no other.
+   Only a pile that starts again can put a new notice under my pointer.
+10. While any notice is live, at least one is shown.
 
 ## Other rules
 - One call expires at most one notice. The next one's countdown starts at that call, however late it
@@ -46,8 +46,9 @@
 - An open fan takes in any notice that a closed pile would show, even past `max_shown`, if it has a place
   for it. Otherwise that notice waits, however important it is, and so do those behind it.
 - A fan grows to cover a notice that joins it, and doesn't shrink while it's open.
-- The fan stays open over its gaps and holes. Once its last notice has ended, it starts again at the
-  edge, so a waiting notice can then appear under the pointer.
+- The fan stays open over its gaps and holes.
+- Calls don't prolong an empty fan's 500 ms, and at exactly 500 ms it's over. Once a notice joins, it's
+  an ordinary open fan, and if it empties again it has a new 500 ms.
 - A new shape doesn't move or trim an open fan.
 - Hiding the window doesn't make the stack forget where the pointer was.
 - `dismiss` and `act` work on covered and waiting notices too, as for a keyboard shortcut.

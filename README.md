@@ -73,6 +73,14 @@ doesn't fit there, it takes the *place* nearest the edge: an offset at which it 
 and is at least `gap` clear of every shown notice and of the pointer, which counts as one pixel high.
 With no place it waits, and joins at the first call that gives it one, even a move of the pointer.
 
+**Double clicks.** A fan whose last notice ends stays open with its holes, so the next notice joins it
+clear of the pointer, and a second click hits nothing. If none joins, it's over after 500 ms, or as soon
+as the pointer leaves it, and the next notice starts a new pile at the edge. Meanwhile it counts as fanned
+out, and needs no timer. A double click can still hit two notices in two ways:
+- If the fan shows nothing, and has no place for the first in line, the pile starts again at the edge,
+  even under the pointer.
+- A finger that lifts between two taps has left the fan, so the pile closes up before the second tap.
+
 A call can take time in proportion to the number of live notices, times the number that are shown. With
 three shown and 10,000 waiting, a post or an expiry takes 20 to 30 µs.
 
@@ -117,6 +125,10 @@ These hold of the calls that you make, after any sequence of them, and for any `
 - An open fan takes in those that a closed pile would show, for as long as it has a place for them: at
   its far end if they fit, and otherwise at the place nearest the edge. It grows just enough to cover
   them. They join in the order of the line, and none gets in while one that's ahead of it has to wait.
+- No notice joins an open fan under the pointer, and its joining moves no other.
+- A fan whose last notice ends stays open. If none joins it, it's over at the first call that finds the
+  pointer off it, 500 ms gone since the call that emptied it, or no place in it for the first in line.
+- While any notice is live, at least one is shown.
 - Each placement is of a different live notice, and has its contents, count and time left, and the right
   covered, hovered and enabled flags. `waiting_count` is the number of the others.
 

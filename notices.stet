@@ -74,7 +74,7 @@ pub type Stack {
   }
 
   claim every pub method except [take_endings] {
-    if @pile.holds_open(old @pile, @queue.entries) {
+    if @pile.holds_open(old @pile, @now, @queue.entries) {
       @pile.extends(old @pile, @queue.entries)
     } else {
       @pile.is_laid_afresh(@queue.entries)
@@ -82,7 +82,8 @@ pub type Stack {
   }
 
   // The second click of a double click doesn't land on another notice.
-  claim every pub method { @pile.spares_pointer(old @pile, @queue.entries) }
+  claim every pub method { @pile.spares_pointer(old @pile, @now, @queue.entries) }
+  claim every pub method { @pile.dates_emptying(old @pile, @now) }
 
   // Only a post or an update can start a countdown afresh.
   claim every pub method except [post, update, take_endings] {
@@ -208,7 +209,7 @@ pub fn Stack.move_pointer(edit self, now: MonotonicTime, pointer: Point?) {
   claim if (old self).is_arranged() { keeps_front(old self, self) }
 
   @pass_time(now)
-  @pile.arrange(@queue.entries, @pile.shape, pointer)
+  @pile.arrange(@now, @queue.entries, @pile.shape, pointer)
 }
 
 // Says whether the user can see the window. No countdown runs while they can't.
@@ -225,7 +226,7 @@ pub fn Stack.set_shape(edit self, now: MonotonicTime, shape: Shape) {
   claim @now == max(old @now, now) and @pile.shape == shape
 
   @pass_time(now)
-  @pile.arrange(@queue.entries, shape, @pile.pointer)
+  @pile.arrange(@now, @queue.entries, shape, @pile.pointer)
 }
 
 // Returns the notices to draw, nearest the edge first. Paint them in reverse, so that the front one
@@ -253,6 +254,8 @@ pub fn Stack.placements(self) -> List<Placement> {
   @pile.slots.map(slot => @placement(slot))
 }
 
+// Whether the pile is open. A fan stays open for up to 500 ms after its last notice has ended, with
+// nothing to draw. That needs no timer, since the next call will see that it's over.
 pub fn Stack.is_fanned_out(self) -> Bool {
   claim result == (@pile.reach is not none)
 
@@ -323,7 +326,9 @@ fn Stack.pass_time(edit self, now: MonotonicTime) {
   @now = now
 }
 
-fn Stack.arrange(edit self) { @pile.arrange(@queue.entries, @pile.shape, @pile.pointer) }
+fn Stack.arrange(edit self) {
+  @pile.arrange(@now, @queue.entries, @pile.shape, @pile.pointer)
+}
 
 fn Stack.placement(self, slot: Slot) -> Placement {
   require not @pile.slots.is_empty()

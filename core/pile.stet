@@ -6,6 +6,9 @@ part pile_rules
 import ./notice { Extent, Pixels }
 import ./queue { Entry, Id }
 
+// How long a fan stays open with nothing in it, so that a second click lands in its hole.
+const double_click_time = 500ms
+
 pub data Shape {
   width: Extent = 360,
   // The most that the pile may take up when it's fanned out. A taller notice is shown alone.
@@ -33,7 +36,11 @@ pub type Pile {
   // How far the fan extends, or none while the notices are piled up. It doesn't shrink when one
   // leaves, so that closing the last in line doesn't fold the rest away.
   pub readonly reach: Pixels? = none,
+  // When the fan's last notice ended, for as long as it stays open and empty.
+  pub readonly emptied_at: MonotonicTime? = none,
 }
+  claim (@emptied_at is not none) == (@reach is not none and @slots.is_empty())
+
   // The pointer is never on a notice without the pile being fanned out.
   claim every slot in @slots {
     if is_under(@pointer, @shape, slot) { @reach is not none }
@@ -88,12 +95,19 @@ pub fn Pile.is_hovered(self, slot: Slot) -> Bool {
 // Brings the pile up to date. While the pointer stays on the fan, nothing in it moves: a notice
 // that leaves leaves a hole, and one that arrives only fills a hole if the far end has no room.
 // That protects the button that the pointer is heading for as well as the one that it's on. A fan
-// whose last notice has left starts again at the edge, which is the only time that a double click
-// can hit two notices in it.
-pub fn Pile.arrange(edit self, entries: [Entry], shape: Shape, pointer: Point?) {
+// that shows nothing, and has no place for the first in line, starts again at the edge. That can
+// put a notice under the pointer, but otherwise none would be shown.
+pub fn Pile.arrange(
+  edit self,
+  now: MonotonicTime,
+  entries: [Entry],
+  shape: Shape,
+  pointer: Point?,
+) {
   proved require entries.all_distinct(entry => entry.id)
   claim @shape == shape and @pointer == pointer and @shows(entries)
-  claim if @holds_open(old self, entries) {
+  claim @spares_pointer(old self, now, entries) and @dates_emptying(old self, now)
+  claim if @holds_open(old self, now, entries) {
     @extends(old self, entries)
   } else {
     @is_laid_afresh(entries)
@@ -110,11 +124,17 @@ pub fn Pile.arrange(edit self, entries: [Entry], shape: Shape, pointer: Point?) 
   claim if old @reach is none and not entries.is_empty() { is_front_for(@slots[0], entries[0]) }
 
   spread = spread_out(entries, shape)
-  if @reach is some(reach) and pointer is some(point) and is_over(point, shape, 0, reach) {
+  has_lapsed = @emptied_at is some(time) and now - time >= double_click_time
+  if not has_lapsed
+      and @reach is some(reach)
+      and pointer is some(point)
+      and is_over(point, shape, 0, reach) {
     var slots = @slots.filter(slot => entries.any(entry => entry.id == slot.id))
-    if not slots.is_empty() {
-      new_reach = add_arrivals(edit slots, reach, entries[..spread.size], shape, point)
-      self = Pile { shape, pointer, slots, reach: new_reach }
+    new_reach = add_arrivals(edit slots, reach, entries[..spread.size], shape, point)
+    if entries.is_empty() or not slots.is_empty() {
+      prove not @has_to_start_again(entries, shape, point)
+      emptied_at: MonotonicTime? = if slots.is_empty() { @emptied_at else now } else { none }
+      self = Pile { shape, pointer, slots, reach: new_reach, emptied_at }
       return
     }
   }
@@ -150,6 +170,11 @@ fn add_arrivals(
   claim result == reach_over(slots, reach)
   claim only_adds(old slots, slots, chosen) and nobody_jumps(old slots, slots, chosen)
   claim are_placed(old slots, slots, reach, chosen, shape, point)
+  claim every slot in slots { (old slots).has(slot) or not is_under(point, shape, slot) }
+  claim if (old slots).is_empty() and not slots.is_empty() {
+    chosen.first() is some(first) and has_place([], first.notice.height, shape, point)
+  }
+
   claim if chosen.find_where(entry => not is_shown(slots, entry)) is some(first) {
     not has_place(slots, chosen[first].notice.height, shape, point)
   }
@@ -161,11 +186,16 @@ fn add_arrivals(
     invariant only_adds(old slots, slots, chosen[..at])
     invariant every k in 0..at { is_shown(slots, chosen[k]) }
     invariant are_placed(old slots, slots, reach, chosen, shape, point)
+    invariant every slot in slots { (old slots).has(slot) or not is_under(point, shape, slot) }
+    invariant if (old slots).is_empty() and not slots.is_empty() {
+      has_place([], chosen[0].notice.height, shape, point)
+    }
 
     if slots.any(slot => slot.id == entry.id) { continue }
     slot = slot_after(end, entry, shape) else slot_in_hole(slots, entry, shape, point) else break
     end = max(end, slot.end())
     index = slots.find_where(other => other.offset > slot.offset) else slots.size
+    prove is_place(slot.offset, [], entry.notice.height, shape, point)
     prove is_best_place(slot, slots, reach, shape, point)
     proof joins_last(old slots, slots, chosen, at, slot, index)
     spec others = slots

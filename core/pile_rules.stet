@@ -7,22 +7,41 @@ spec fn is_within(pointer: Point?, shape: Shape, reach: Int) -> Bool {
   pointer is some(point) and 0 <= point.x < shape.width and 0 <= point.y < reach
 }
 
-// Whether the pointer is still on the earlier pile's fan, and that still has a notice to show.
-pub spec fn Pile.holds_open(self, before: Pile, entries: [Entry]) -> Bool {
+// Whether the pointer is still on the earlier pile's fan, and that hasn't been empty for 500 ms.
+spec fn Pile.stays_on(self, before: Pile, now: MonotonicTime) -> Bool {
   before.reach is some(reach)
     and is_within(@pointer, @shape, reach)
-    and before.slots.any(slot => entries.any(entry => entry.id == slot.id))
+    and if before.emptied_at is some(time) { now - time < 500ms }
 }
 
-// While the pointer stays on a fan, no new notice appears under it, unless all that the fan showed
-// have ended and it has no place for the first in line.
-pub spec fn Pile.spares_pointer(self, before: Pile, entries: [Entry]) -> Bool {
-  if before.reach is some(reach) and @pointer is some(point) and is_within(point, @shape, reach) {
+// Whether all that this pile shows have ended, and its fan has no place for the first in line.
+spec fn Pile.has_to_start_again(self, entries: [Entry], shape: Shape, point: Point) -> Bool {
+  not @slots.any(slot => entries.any(entry => entry.id == slot.id))
+    and entries.first() is some(first)
+    and not has_place([], first.notice.height, shape, point)
+}
+
+// Whether the earlier pile's fan carries on as this one.
+pub spec fn Pile.holds_open(self, before: Pile, now: MonotonicTime, entries: [Entry]) -> Bool {
+  @stays_on(before, now)
+    and @pointer is some(point)
+    and not before.has_to_start_again(entries, @shape, point)
+}
+
+// An empty fan's time runs from the call that emptied it.
+pub spec fn Pile.dates_emptying(self, before: Pile, now: MonotonicTime) -> Bool {
+  if @emptied_at is some(time) {
+    if before.slots.is_empty() { before.emptied_at == time } else { time == now }
+  }
+}
+
+// While the pointer stays on a fan, no new notice appears under it, unless the pile has to start
+// again.
+pub spec fn Pile.spares_pointer(self, before: Pile, now: MonotonicTime, entries: [Entry]) -> Bool {
+  if @stays_on(before, now) and @pointer is some(point) {
     every slot in @slots {
       if is_under(point, @shape, slot) and not before.slots.has(slot) {
-        not entries.any(entry => is_shown(before.slots, entry))
-          and entries.first() is some(first)
-          and not has_place([], first.notice.height, @shape, point)
+        before.has_to_start_again(entries, @shape, point)
       }
     }
   }

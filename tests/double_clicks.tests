@@ -79,3 +79,20 @@ test "the pile starts again if an empty fan has no place for the first in line" 
   stack.post(at(1s), uploading)
   expect offsets(stack) == [("Uploading", 0)] and hovered(stack) == "Uploading"
 }
+
+test "a click that's reported late has its 500 ms from the latest time given" {
+  var stack = after_retry()
+  upload = stack.post(at(1s), uploading)
+  stack.advance(at(3s))
+  stack.act(at(2s), upload, "Cancel")
+  stack.post(at(3499ms), uploading)
+  expect offsets(stack) == [("Uploading", 144)]
+}
+
+test "a finger that lifts between two taps ends the empty fan" {
+  var stack = after_retry()
+  stack.move_pointer(at(1s), none)
+  stack.post(at(1s), uploading)
+  stack.move_pointer(at(1100ms), aim(50))
+  expect offsets(stack) == [("Uploading", 0)] and hovered(stack) == "Uploading"
+}

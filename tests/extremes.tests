@@ -62,6 +62,16 @@ test "a countdown that ends at the clock's last instant is due then" {
   expect endings(edit stack) == [(id, :expired)]
 }
 
+test "an empty fan's time isn't cut short by the end of the clock" {
+  var stack = Stack.new()
+  last_instant = MonotonicTime.distant_future()
+  stack.move_pointer(at(0s), point(10))
+  id = stack.post(at(0s), plain("Saved"))
+  stack.dismiss(last_instant - 499ms, id)
+  stack.advance(last_instant)
+  expect stack.is_fanned_out()
+}
+
 test "a caller who follows next_expiry isn't woken over and over by a notice that lasts for ever" {
   var stack = Stack.new(), wakings = 0
   for_ever = Duration.from_ms(Int.max_value())

@@ -133,7 +133,7 @@ test "notices that join an open fan together keep their order" {
   expect boxes(stack) == [(a, 0, 40), (b, 42, 60), (c, 104, 40)]
 }
 
-test "a fan that has been emptied starts again at the edge" {
+test "an emptied fan with no place for the next notice starts again at the edge" {
   var stack = Stack.new(Shape { max_shown: 1, max_height: 40 })
   a = stack.post(at(0s), plain("a"))
   b = stack.post(at(0s), plain("b"))
@@ -141,5 +141,7 @@ test "a fan that has been emptied starts again at the edge" {
   stack.dismiss(at(1s), a)
   expect boxes(stack) == [(b, 0, 40)]
   stack.dismiss(at(2s), b)
+  expect stack.is_fanned_out()
+  stack.advance(at(2500ms))
   expect not stack.is_fanned_out()
 }

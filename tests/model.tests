@@ -2,7 +2,9 @@
 // have to agree on all that a caller can see, down to the order of the notices and each pixel.
 // The model calls none of the package's code, so that one slip can't change both.
 import notices { Button, Ending, Id, Notice, Pace, Placement, Point, Reason, Shape, Stack }
-import ./generated { Step, busy_session, label_from, notice_from, point_from, shape_from }
+import ./generated {
+  Step, busy_session, clicking_session, label_from, notice_from, point_from, shape_from,
+}
 import ./helpers { at }
 
 data Card {
@@ -58,6 +60,8 @@ type Model {
   frames: List<Frame> = [],
   // The furthest that the fan has reached since it opened, or none if it's closed.
   fan_end: Int? = none,
+  // How long it is since anything was shown.
+  time_empty: Duration = 0s,
 }
 
 fn Model.time_for(self, notice: Notice) -> Duration? {
@@ -97,6 +101,7 @@ fn Model.end(edit self, id: Id, take reason: Reason) -> ignorable Bool {
 fn Model.wait(edit self, delay: Duration) {
   if delay <= 0s { return }
   @now += delay
+  if @frames.is_empty() { @time_empty += delay }
   if not @is_reading() { return }
   @cards[0].read_since_renewal += delay
   @cards[0].read_on_ticket += delay
@@ -162,9 +167,10 @@ fn Model.place_for(self, height: Int, reach: Int) -> Int? {
 
 fn Model.lay_out(edit self) {
   @cards.sort_by(card => (class_of(card.notice), card.ticket))
+  if not @frames.is_empty() { @time_empty = 0s }
   @frames = @frames.filter(frame => @position(frame.id) is not none)
   fan = @fresh_fan()
-  if @fan_end is some(end) and @is_pointing(0, end) and not @frames.is_empty() {
+  if @fan_end is some(end) and @is_pointing(0, end) and @time_empty < 500ms {
     var reach = end
     for arrival in fan.filter(frame => @frames.all(held => held.id != frame.id)) {
       offset = @place_for(arrival.height, reach) else break
@@ -174,7 +180,7 @@ fn Model.lay_out(edit self) {
 
     @frames.sort_by(frame => frame.offset)
     @fan_end = reach
-    return
+    if @cards.is_empty() or not @frames.is_empty() { return }
   }
 
   pile = List.filled_by(fan.size, i => Frame {
@@ -287,4 +293,11 @@ test "a stack agrees with the model in any session" (settings: u8, steps: List<S
 
 test "a stack agrees with the model in long, busy sessions" (settings: u8, seed: u64) {
   compare_session(settings, busy_session(seed))
+}
+
+test "a stack agrees with the model when notices are closed as they come" (
+  settings: u8,
+  seed: u64,
+) {
+  compare_session(settings, clicking_session(seed))
 }
