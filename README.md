@@ -126,8 +126,8 @@ These hold of the calls that you make, after any sequence of them, and for any `
   its far end if they fit, and otherwise at the place nearest the edge. It grows just enough to cover
   them. They join in the order of the line, and none gets in while one that's ahead of it has to wait.
 - No notice joins an open fan under the pointer, and its joining moves no other.
-- A fan whose last notice ends stays open. If none joins it, it's over at the first call that finds the
-  pointer off it, 500 ms gone since the call that emptied it, or no place in it for the first in line.
+- A fan that shows nothing is over exactly when a call finds the pointer off it, 500 ms gone since the
+  call that emptied it, or no place in it for the first in line.
 - While any notice is live, at least one is shown.
 - Each placement is of a different live notice, and has its contents, count and time left, and the right
   covered, hovered and enabled flags. `waiting_count` is the number of the others.

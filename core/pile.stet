@@ -183,10 +183,14 @@ fn add_arrivals(
   for at, entry in chosen {
     invariant slots.all_distinct(slot => slot.id) and are_apart(slots)
     invariant end == reach_over(slots, reach)
+
+    // The entries so far are shown, and each that had no slot got its best place, off the pointer.
     invariant only_adds(old slots, slots, chosen[..at])
     invariant every k in 0..at { is_shown(slots, chosen[k]) }
     invariant are_placed(old slots, slots, reach, chosen, shape, point)
     invariant every slot in slots { (old slots).has(slot) or not is_under(point, shape, slot) }
+
+    // The first to join an empty fan is the first in line.
     invariant if (old slots).is_empty() and not slots.is_empty() {
       has_place([], chosen[0].notice.height, shape, point)
     }
@@ -195,14 +199,15 @@ fn add_arrivals(
     slot = slot_after(end, entry, shape) else slot_in_hole(slots, entry, shape, point) else break
     end = max(end, slot.end())
     index = slots.find_where(other => other.offset > slot.offset) else slots.size
+
+    // This is the entry's best place, and it leaves those of the entries ahead as they were.
     prove is_place(slot.offset, [], entry.notice.height, shape, point)
     prove is_best_place(slot, slots, reach, shape, point)
     proof joins_last(old slots, slots, chosen, at, slot, index)
-    spec others = slots
-    spec added = slot
+    spec joined = slots[..index] + [slot] + slots[index..]
+
     slots.insert(index, slot)
-    prove slots == others[..index] + [added] + others[index..]
-    prove every other in slots { other == added or others.has(other) }
+    prove slots == joined
   }
 
   end
@@ -248,12 +253,12 @@ fn slot_in_hole(slots: [Slot], entry: Entry, shape: Shape, point: Point) -> Slot
   height = entry.notice.height
   var offset = clear_of(0, height, point.y, 1, shape)
   for at, slot in slots {
-    // This offset is clear of the pointer and of the slots so far, and no smaller one is a place.
-    invariant is_clear(offset, height, point.y, 1, shape)
-    invariant every k in 0..at {
+    // This offset is clear of the pointer and of the slots so far.
+    invariant is_clear(offset, height, point.y, 1, shape) and every k in 0..at {
       is_clear(offset, height, slots[k].offset, slots[k].height, shape)
     }
 
+    // No place has been passed over.
     invariant every nearer in 0..offset { not is_place(nearer, slots, height, shape, point) }
 
     offset = clear_of(offset, height, slot.offset, slot.height, shape)

@@ -251,20 +251,5 @@ proof fn joins_last(
     already_there(kept, joined, entries[..k]) == already_there(kept, slots, entries[..k])
   }
 
-  prove every k in 0..=at {
-    already_there(kept, joined, entries[..k]) == already_there(kept, slots, entries[..k])
-  } by {
-    ignores(kept, slots, entries[..k], slot, index)
-  }
-
   prove already_there(kept, slots, entries[..at]) == slots
-}
-
-proof fn ignores(kept: [Slot], slots: [Slot], ahead: [Entry], slot: Slot, index: Int) {
-  require 0 <= index <= slots.size and not kept.has(slot)
-  require every entry in ahead { entry.id != slot.id }
-  claim already_there(kept, slots[..index] + [slot] + slots[index..], ahead)
-    == already_there(kept, slots, ahead)
-
-  prove slots[..index] + slots[index..] == slots
 }
