@@ -1,7 +1,11 @@
 # Notes
 
 ## Open questions about the spec
-None.
+- What should happen when one call both brings the pointer onto a closed pile and changes its pins? A late
+  `move_pointer` can, if the front expires and the next is too tall for the pins to stay. So can a new
+  shape that widens the pile to the pointer. "Every call settles this afresh" would then move the notice
+  that I'm aiming at, against rules 5 and 13. For now those rules win: the fan opens around the notices
+  that were drawn whole, and the others join it as they join any open fan.
 
 ## Rules that must always hold
 1. Every notice that I post ends exactly once: as expired, dismissed, acted on or merged.
@@ -10,12 +14,19 @@ None.
 4. The notice under my pointer stays put, with the same buttons, whatever arrives, leaves or changes.
 5. Fanning out doesn't move the button that I was aiming at, and leaves no notice on top of another.
 6. A repeat is counted on the notice that it repeats, and nothing else is ever merged.
-7. Unless I'm holding the pile open, a less important notice is never in front of a more important one.
-8. A notice that a closed pile would show never waits while the open fan has a place for it and shows
-   all those ahead of it.
+7. Unless I'm holding the fan open, a less important notice is never in front of a more important one
+   in the pile. Pinned notices aren't part of the pile.
+8. A notice that would be shown if the fan were closed, pinned or not, never waits while the open fan has
+   a place for it and shows all such notices that are ahead of it in line.
 9. No notice joins an open fan under my pointer or on top of another, and its joining moves no other.
    Only a pile that starts again can put a new notice under my pointer.
 10. While any notice is live, at least one is shown.
+11. Unless I'm holding the fan open, every pinned notice is shown whole, with its buttons, and nothing
+    covers it.
+12. Pins never keep news from me. Unless I'm holding the fan open, the first notice in line that isn't
+    pinned is shown whole, and counts down if it expires and the window is visible.
+13. Fanning out moves no notice that was shown whole, and gaining or losing a pin never moves the notice
+    under my pointer.
 
 ## Other rules
 - One call expires at most one notice. The next one's countdown starts at that call, however late it
@@ -29,13 +40,17 @@ None.
   whatever it has said since. If its countdown starts again then, it goes behind its equals, so that it
   can't cover them forever. So does one whose importance changes, or that starts or stops being one that
   expires. Each then has a whole turn to come.
-- A notice that doesn't expire covers the less important ones, and its later equals, until it's closed
-  or updated. One that keeps repeating gives turns only to its equals, and covers the others behind it.
+- A lasting notice that isn't pinned covers the less important ones, and its later equals, until it's
+  closed, updated or pinned. One that keeps repeating gives turns only to its equals, and covers the
+  others behind it.
+- Gaining or losing a pin ends nothing, and changes no notice's count, time left, turn or place in line.
+- A small lasting notice is never pinned ahead of one that doesn't fit.
 - A notice that doesn't expire gets no turn ahead of an equally important one that does.
 - Progress notices never merge, and an update never causes a merge. If updates have left several
   notices alike, a repeat is counted on the first in line.
-- Only as many notices are shown as would fit in `max_height` when fanned out. One that's taller than
-  that is shown alone, and a small one never jumps ahead of one that doesn't fit.
+- Only as many notices are shown as would fit in `max_height` when fanned out, pins included. One that's
+  taller than that is shown alone, with no pins, and a small one never jumps ahead of one in the pile
+  that doesn't fit.
 - A covered notice shows a blank strip with no buttons. If `peek` is more than the front notice's
   height, the strips may stand apart from it.
 - A covered notice's strip doesn't count as the notice under the pointer. Pointing at one fans the pile
@@ -43,12 +58,13 @@ None.
 - Hovering pauses the whole pile, for as long as the pointer stays.
 - A notice's box and buttons wait while it's held in a fan, though its text and progress change at once.
   A button that an update withdrew stays where it is, disabled.
-- An open fan takes in any notice that a closed pile would show, even past `max_shown`, if it has a place
-  for it. Otherwise that notice waits, however important it is, and so do those behind it.
+- An open fan takes in any notice that would be shown if it were closed, even past `max_shown`, if it has
+  a place for it. Otherwise that notice waits, however important it is, and so do those behind it in line.
+  A pin gives no head start, and a notice that wouldn't be shown anyway holds up nobody.
 - A fan grows to cover a notice that joins it, and doesn't shrink while it's open.
 - The fan stays open over its gaps and holes.
 - Calls don't prolong an empty fan's 500 ms, and at exactly 500 ms it's over. Once a notice joins, it's
   an ordinary open fan, and if it empties again it has a new 500 ms.
-- A new shape doesn't move or trim an open fan.
+- A new shape doesn't move or trim an open fan, even if it changes `max_pinned`.
 - Hiding the window doesn't make the stack forget where the pointer was.
 - `dismiss` and `act` work on covered and waiting notices too, as for a keyboard shortcut.
