@@ -297,13 +297,14 @@ pub fn Stack.next_expiry(self) -> MonotonicTime? {
     }
   }
 
-  if not @is_counting() { return none }
-  left = try @queue.entries.first()?.time_left
+  left = try @queue.get(try @being_read())?.time_left
   if left <= MonotonicTime.distant_future() - @now { @now + left } else { none }
 }
 
-// Whether time counts against the front notice. It never counts against any other.
-fn Stack.is_counting(self) -> Bool { @is_visible and not @is_fanned_out() }
+// Returns the one notice that time counts against, if there is one.
+fn Stack.being_read(self) -> Id? {
+  if @is_visible { @pile.front() } else { none }
+}
 
 // Events from different sources can arrive out of order, so a time that's past means "no later".
 fn Stack.pass_time(edit self, now: MonotonicTime) {
@@ -322,7 +323,7 @@ fn Stack.pass_time(edit self, now: MonotonicTime) {
 
   proof queue.entries_are_live(@queue)
   if now <= @now { return }
-  if @is_counting() { @queue.read_front(now - @now) }
+  if @being_read() is some(id) { @queue.count_down(id, now - @now) }
   @now = now
 }
 

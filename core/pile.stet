@@ -88,6 +88,11 @@ pub fn Pile.new(shape: Shape) -> Pile { Pile { shape } }
 
 pub fn Pile.is_fanned_out(self) -> Bool { @reach is not none }
 
+// Returns the notice at the front of a closed pile. A fan has none.
+pub fn Pile.front(self) -> Id? {
+  if @is_fanned_out() { none } else { @slots.first()?.id }
+}
+
 pub fn Pile.is_hovered(self, slot: Slot) -> Bool {
   is_over(@pointer, @shape, slot.offset, slot.end())
 }

@@ -54,7 +54,7 @@ pub type Queue {
   claim every pub method except [take_endings] { @continues(old self) }
 
   // Only reading runs a countdown down, or makes a notice expire.
-  claim every pub method except [read_front, take_endings] {
+  claim every pub method except [count_down, take_endings] {
     (every entry in @entries {
       entry.time_left == entry.notice.duration(@pace)
         or (old @entries).any(
@@ -167,17 +167,18 @@ pub fn Queue.act(edit self, id: Id, label: Str) -> Bool {
   true
 }
 
-// Counts a stretch of reading against the front notice. Any time that it had no need for is dropped
-// and not passed on, since the caller hasn't drawn the next one in front yet.
-pub fn Queue.read_front(edit self, elapsed: Duration) {
+// Counts a stretch of reading against one notice. Any time that it had no need for is dropped and
+// not passed on, since the caller hasn't drawn the next one in front yet.
+pub fn Queue.count_down(edit self, id: Id, elapsed: Duration) {
   require elapsed >= 0s
 
-  time_left = @entries.first()?.time_left else return
+  at = @position(id) else return
+  time_left = @entries[at].time_left else return
   if elapsed >= time_left {
-    @end(0, :expired)
+    @end(at, :expired)
   } else {
-    @entries[0].time_left = time_left - elapsed
-    @entries[0].turn_left -= elapsed
+    @entries[at].time_left = time_left - elapsed
+    @entries[at].turn_left -= elapsed
   }
 }
 
