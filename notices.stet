@@ -236,7 +236,7 @@ pub fn Stack.placements(self) -> List<Placement> {
   claim every i, placed in result { is_drawn_as(@pile.slots[i], placed) }
   claim every placed in result { @queue.entries.any(entry => has_contents_of(entry, placed)) }
   claim every i, placed in result {
-    placed.is_covered == (i > 0 and @pile.reach is none)
+    placed.is_covered == (i > @pile.pinned and @pile.reach is none)
       and placed.is_hovered == is_under(@pile.pointer, @pile.shape, @pile.slots[i])
   }
 
@@ -251,7 +251,7 @@ pub fn Stack.placements(self) -> List<Placement> {
     }
   }
 
-  @pile.slots.map(slot => @placement(slot))
+  List.filled_by(@pile.slots.size, index => @placement(index))
 }
 
 // Whether the pile is open. A fan stays open for up to 500 ms after its last notice has ended, with
@@ -331,9 +331,10 @@ fn Stack.arrange(edit self) {
   @pile.arrange(@now, @queue.entries, @pile.shape, @pile.pointer)
 }
 
-fn Stack.placement(self, slot: Slot) -> Placement {
-  require not @pile.slots.is_empty()
+fn Stack.placement(self, index: Int) -> Placement {
+  require 0 <= index < @pile.slots.size
 
+  slot = @pile.slots[index]
   entry = @queue.get(slot.id) else panic("the pile is arranged after each change to the queue")
   Placement {
     id: slot.id,
@@ -341,7 +342,7 @@ fn Stack.placement(self, slot: Slot) -> Placement {
     count: entry.count,
     offset: slot.offset,
     height: slot.height,
-    is_covered: not @is_fanned_out() and slot.id != @pile.slots[0].id,
+    is_covered: @pile.is_covered(index),
     is_hovered: @pile.is_hovered(slot),
     buttons: slot.buttons.map(label => Button {
       label,

@@ -11,13 +11,17 @@ const double_click_time = 500ms
 
 pub data Shape {
   width: Extent = 360,
-  // The most that the pile may take up when it's fanned out. A taller notice is shown alone.
+  // The most that the pins and the pile may take up when fanned out. A taller notice is shown
+  // alone.
   max_height: Extent = 600,
+  // Pinned notices don't count toward this.
   max_shown: Int where it > 0 = 3,
   // The space between notices that are fanned out.
   gap: Pixels = 8,
   // How far each covered notice sticks out from behind the one in front of it.
   peek: Pixels = 8,
+  // The most lasting notices to keep in view, between the edge and the pile.
+  max_pinned: Int where it >= 0 = 0,
 }
 
 // The box that a notice is drawn in, and the buttons that are drawn on it.
@@ -33,6 +37,8 @@ pub type Pile {
   pub readonly pointer: Point? = none,
   // These are in order of their offsets.
   pub readonly slots: List<Slot> = [],
+  // How many of the slots are pins, which the pile's front follows. In a fan, all slots are alike.
+  pub readonly pinned: Size = 0,
   // How far the fan extends, or none while the notices are piled up. It doesn't shrink when one
   // leaves, so that closing the last in line doesn't fold the rest away.
   pub readonly reach: Pixels? = none,
@@ -90,8 +96,10 @@ pub fn Pile.is_fanned_out(self) -> Bool { @reach is not none }
 
 // Returns the notice at the front of a closed pile. A fan has none.
 pub fn Pile.front(self) -> Id? {
-  if @is_fanned_out() { none } else { @slots.first()?.id }
+  if @is_fanned_out() { none } else { @slots.get(@pinned)?.id }
 }
+
+pub fn Pile.is_covered(self, index: Int) -> Bool { not @is_fanned_out() and index > @pinned }
 
 pub fn Pile.is_hovered(self, slot: Slot) -> Bool {
   is_over(@pointer, @shape, slot.offset, slot.end())
@@ -128,14 +136,23 @@ pub fn Pile.arrange(
   // Fanning out leaves the front notice where it is in the pile.
   claim if old @reach is none and not entries.is_empty() { is_front_for(@slots[0], entries[0]) }
 
-  spread = spread_out(entries, shape)
+  pins = pin_lasting(entries, shape)
+  spread = spread_out(pins, entries, shape)
   has_lapsed = @emptied_at is some(time) and now - time >= double_click_time
   if not has_lapsed
       and @reach is some(reach)
       and pointer is some(point)
       and is_over(point, shape, 0, reach) {
     var slots = @slots.filter(slot => entries.any(entry => entry.id == slot.id))
-    new_reach = add_arrivals(edit slots, reach, entries[..spread.size], shape, point)
+
+    // Notices join in the order of the line. With no pins, those to show are simply its first.
+    new_reach = if pins.is_empty() {
+      add_arrivals(edit slots, reach, entries[..spread.size], shape, point)
+    } else {
+      chosen = entries.filter(entry => spread.any(slot => slot.id == entry.id))
+      add_arrivals(edit slots, reach, chosen, shape, point)
+    }
+
     if entries.is_empty() or not slots.is_empty() {
       prove not @has_to_start_again(entries, shape, point)
       emptied_at: MonotonicTime? = if slots.is_empty() { @emptied_at else now } else { none }
@@ -144,11 +161,11 @@ pub fn Pile.arrange(
     }
   }
 
-  piled = piled_up(spread, shape.peek)
+  piled = piled_up(spread, pins.size, shape.peek)
   self = if is_over(pointer, shape, 0, far_end(piled)) {
     Pile { shape, pointer, reach: far_end(spread), slots: spread }
   } else {
-    Pile { shape, pointer, slots: piled }
+    Pile { shape, pointer, slots: piled, pinned: pins.size }
   }
 }
 
@@ -218,17 +235,38 @@ fn add_arrivals(
   end
 }
 
-// Chooses the notices to show, and lays them end to end. A small one never jumps ahead of one that
-// doesn't fit.
-fn spread_out(entries: [Entry], shape: Shape) -> List<Slot> {
-  claim are_chosen(result, entries, shape) and are_spread(result, entries, shape)
+// Lays lasting notices end to end from the edge, in the order of the line, for as long as each
+// leaves room for the notice that would then be the pile's front.
+fn pin_lasting(entries: [Entry], shape: Shape) -> List<Slot> {
+  var pins = List<Slot>(), offset = 0, front_at = 0
+  for at, entry in entries {
+    if pins.size == shape.max_pinned { break }
+    if entry.notice.expires() { continue }
+    if front_at == at { front_at += 1 }
+    end = offset + entry.notice.height
+    to_spare = if entries.get(front_at) is some(front) {
+      shape.gap + front.notice.height
+    } else {
+      0
+    }
+
+    if end + to_spare > shape.max_height { break }
+    pins.push(slot_at(offset, entry))
+    offset = end + shape.gap
+  }
+
+  pins
+}
+
+// Chooses the other notices to show, and lays them end to end beyond the pins. A small one never
+// jumps ahead of one that doesn't fit.
+fn spread_out(pins: [Slot], entries: [Entry], shape: Shape) -> List<Slot> {
   claim are_apart(result)
 
-  var slots = List<Slot>()
-  for at, entry in entries.first_items(shape.max_shown) {
-    invariant slots.size == at and are_spread(slots, entries, shape)
-    invariant every i, slot in slots { has_room(entries, shape, i) and slot.id == entries[i].id }
-
+  var slots = copy pins
+  for entry in entries {
+    if slots.size - pins.size == shape.max_shown { break }
+    if pins.any(pin => pin.id == entry.id) { continue }
     if slots.last() is some(previous) {
       slots.push(slot_after(previous.end(), entry, shape) else break)
     } else {
@@ -289,24 +327,22 @@ fn slot_at(offset: Pixels, entry: Entry) -> Slot {
   Slot { id: entry.id, offset, height: entry.notice.height, buttons: entry.notice.buttons }
 }
 
-// Tucks all but the first slot behind it, cut to its height and without their buttons. None sticks
-// out by more than its own height, so that fanning out never makes the pile shorter.
-fn piled_up(spread: [Slot], peek: Pixels) -> List<Slot> {
-  proved require are_apart(spread) and (spread.is_empty() or spread[0].offset == 0)
-  proved require Pixels.of(far_end(spread)) is not none
-  claim result.size == spread.size and result.first() == spread.first()
-  claim are_tucked(result, spread, peek)
+// Tucks the slots that follow the pile's front behind it, cut to its height and without their
+// buttons. None sticks out by more than its own height, so that fanning out never makes the pile
+// shorter.
+fn piled_up(spread: [Slot], pinned: Size, peek: Pixels) -> List<Slot> {
+  proved require are_apart(spread) and Pixels.of(far_end(spread)) is not none
+  claim result.size == spread.size
+  claim result.first_items(pinned + 1) == spread.first_items(pinned + 1)
+  claim are_tucked(result, spread, pinned, peek)
   claim far_end(result) <= far_end(spread)
-  claim if spread.first() is some(front) {
-    far_end(result) == front.height + spread[1..].sum(slot => min(peek, slot.height))
+  claim if spread.get(pinned) is some(front) {
+    far_end(result) == front.end() + spread[pinned + 1..].sum(slot => min(peek, slot.height))
   }
 
-  front = spread.first() else return []
-  var slots: List<Slot> = [front], offset = 0
-  for at, slot in spread[1..] {
-    invariant slots.size == at + 1 and slots[0] == front and are_tucked(slots, spread, peek)
-    invariant offset == slots[at].offset and offset + front.height <= spread[at].end()
-
+  front = spread.get(pinned) else return spread
+  var slots = copy spread[..pinned + 1], offset: Int = front.offset
+  for slot in spread[pinned + 1..] {
     offset += min(peek, slot.height)
     slots.push(Slot { id: slot.id, offset, height: front.height, buttons: [] })
   }

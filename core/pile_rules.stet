@@ -105,11 +105,11 @@ pub spec fn Pile.is_laid_afresh(self, entries: [Entry]) -> Bool {
 }
 
 // The same as are_piled, in terms of the fan that the pile would open into.
-spec fn are_tucked(slots: [Slot], spread: [Slot], peek: Int) -> Bool {
-  slots.size <= spread.size and every i in 1..slots.size {
+spec fn are_tucked(slots: [Slot], spread: [Slot], pinned: Size, peek: Int) -> Bool {
+  slots.size <= spread.size and every i in pinned + 1..slots.size {
     slots[i].id == spread[i].id
       and slots[i].offset == slots[i - 1].offset + min(peek, spread[i].height)
-      and slots[i].height == spread[0].height
+      and slots[i].height == spread[pinned].height
       and slots[i].buttons.is_empty()
   }
 }

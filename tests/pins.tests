@@ -1,0 +1,149 @@
+// Lasting notices stay in view, and the news passes beside them.
+import notices { Id, Notice, Shape, Stack }
+import ./helpers { aim, at, endings, hovered, offsets }
+
+const two_pins = Shape { max_pinned: 2 }
+
+const offline = Notice {
+  text: "Offline",
+  height: 40,
+  importance: :urgent,
+  lifetime: :until_dismissed,
+}
+
+fn news(text: Str) -> Notice { Notice { text, height: 40 } }
+
+fn upload(text: Str) -> Notice {
+  Notice { text, height: 64, buttons: ["Cancel"], progress: 0 }
+}
+
+// The text and offset of each notice that's shown, in parentheses if it's covered.
+fn layout(stack: Stack) -> Text {
+  stack.placements()
+    .map(placed => {
+      place = "{placed.notice.text} {placed.offset}"
+      if placed.is_covered { "({place})" } else { place }
+    })
+    .join(", ")
+}
+
+// Posts two uploads and then four pieces of news, and returns the first upload's id.
+fn post_six(edit stack: Stack) -> Id {
+  up_a = stack.post(at(0s), upload("Up a"))
+  stack.post(at(0s), upload("Up b"))
+  for text in ["A", "B", "C", "D"] { stack.post(at(0s), news(text)) }
+  up_a
+}
+
+test "news counts down beside a more important pin" {
+  var stack = Stack.new(two_pins)
+  pin = stack.post(at(0s), offline)
+  deleted = stack.post(at(1s), Notice { ..news("Deleted a"), buttons: ["Undo"] })
+  stack.post(at(1s), news("Saved b"))
+  expect layout(stack) == "Offline 0, Deleted a 48, (Saved b 56)"
+  expect stack.next_expiry() == at(6780ms)
+  stack.advance(at(6780ms))
+  expect endings(edit stack) == [(deleted, :expired)]
+  expect layout(stack) == "Offline 0, Saved b 48" and stack.next_expiry() == at(9200ms)
+  stack.dismiss(at(7s), pin)
+  expect layout(stack) == "Saved b 0" and stack.next_expiry() == at(9200ms)
+}
+
+test "pins don't count as shown, and an upload that finishes lines up behind its equals" {
+  var stack = Stack.new(two_pins)
+  up_a = post_six(edit stack)
+  expect layout(stack) == "Up a 0, Up b 72, A 144, (B 152), (C 160)"
+  expect stack.placements().map(placed => placed.buttons.size) == [1, 1, 0, 0, 0]
+  expect stack.waiting_count() == 1 and stack.next_expiry() == at(2060ms)
+  expect stack.update(at(500ms), up_a, Notice { ..upload("Up a"), progress: 50 })
+  expect layout(stack) == "Up a 0, Up b 72, A 144, (B 152), (C 160)"
+  expect stack.placements()[0].notice.progress == 50
+  expect stack.update(at(1s), up_a, news("Done"))
+  expect layout(stack) == "Up b 0, A 72, (B 80), (C 88)"
+  expect stack.waiting_count() == 2 and stack.next_expiry() == at(2060ms)
+}
+
+test "a more important lasting notice pushes the last pin into the pile" {
+  var stack = Stack.new(two_pins)
+  for text in ["Up a", "Up b"] { stack.post(at(0s), upload(text)) }
+  stack.post(at(0s), Notice { ..news("Copied"), importance: :low })
+  expect layout(stack) == "Up a 0, Up b 72, Copied 144" and stack.next_expiry() == at(2360ms)
+  for _ in 0..2 { stack.post(at(1s), offline) }
+  expect layout(stack) == "Offline 0, Up a 48, Up b 120, (Copied 128)"
+  shown = stack.placements()
+  expect shown[0].count == 2 and shown[3].height == 64 and shown[3].time_left == 1360ms
+  expect stack.next_expiry() is none
+}
+
+test "pins never squeeze the pile out" {
+  var stack = Stack.new(Shape { ..two_pins, max_height: 184 })
+  for notice in [upload("Up a"), upload("Up b"), news("Saved")] { stack.post(at(0s), notice) }
+  expect layout(stack) == "Up a 0, Up b 72, Saved 144" and stack.next_expiry() == at(2300ms)
+  stack.set_shape(at(0s), Shape { ..two_pins, max_height: 183 })
+  expect layout(stack) == "Up a 0, Saved 72"
+  expect stack.waiting_count() == 1 and stack.next_expiry() == at(2300ms)
+  stack.set_shape(at(0s), Shape { ..two_pins, max_height: 111 })
+  expect layout(stack) == "Saved 0"
+  expect stack.waiting_count() == 2 and stack.next_expiry() == at(2300ms)
+}
+
+test "pins and pile open as one fan, in which a new pin moves nothing" {
+  var stack = Stack.new(two_pins)
+  up_a = post_six(edit stack)
+  stack.move_pointer(at(1s), aim(66))
+  expect layout(stack) == "Up a 0, Up b 72, A 144, B 192, C 240"
+  expect hovered(stack) is none and stack.next_expiry() is none
+  stack.move_pointer(at(1s), aim(100))
+  expect stack.act(at(1s), up_a, "Cancel")
+  stack.post(at(1s), offline)
+  expect layout(stack) == "Up b 72, A 144, B 192, C 240, Offline 288"
+  expect hovered(stack) == "Up b" and stack.waiting_count() == 1
+  stack.move_pointer(at(9s), none)
+  expect layout(stack) == "Offline 0, Up b 48, A 120, (B 128), (C 136)"
+  expect stack.next_expiry() == at(10060ms)
+}
+
+test "a notice that wouldn't be shown anyway doesn't keep a pin out of the fan" {
+  var stack = Stack.new(two_pins)
+  for text in ["A", "B", "C", "D"] { stack.post(at(0s), news(text)) }
+  stack.move_pointer(at(0s), aim(20))
+  stack.post(at(0s), upload("Up a"))
+  expect layout(stack) == "A 0, B 48, C 96, Up a 144" and stack.waiting_count() == 1
+}
+
+test "a pin gives no head start in joining a fan" {
+  var stack = Stack.new(Shape { ..two_pins, max_height: 200 })
+  for text in ["A", "B", "C"] { stack.post(at(0s), news(text)) }
+  stack.move_pointer(at(0s), aim(20))
+  stack.post(at(0s), upload("Up a"))
+  expect layout(stack) == "A 0, B 48, C 96" and stack.waiting_count() == 1
+  stack.post(at(0s), Notice { ..news("Disk full"), importance: :urgent })
+  expect layout(stack) == "A 0, B 48, C 96, Disk full 144" and stack.waiting_count() == 1
+}
+
+test "nothing is pinned by default, and a new setting keeps the time that was left" {
+  var stack = Stack.new()
+  stack.post(at(0s), offline)
+  stack.post(at(0s), news("Saved"))
+  expect layout(stack) == "Offline 0, (Saved 8)" and stack.next_expiry() is none
+  stack.set_shape(at(5s), Shape { max_pinned: 1 })
+  expect layout(stack) == "Offline 0, Saved 48" and stack.next_expiry() == at(7300ms)
+  stack.set_shape(at(6s), Shape {})
+  expect layout(stack) == "Offline 0, (Saved 8)" and stack.placements()[1].time_left == 1300ms
+}
+
+test "pins with no pile may fill the height, and open as a fan" {
+  var stack = Stack.new(Shape { max_pinned: Int.max_value(), max_height: 136 })
+  for text in ["Up a", "Up b"] { stack.post(at(0s), upload(text)) }
+  y = each(0, 66, 135, 136)
+  stack.move_pointer(at(0s), aim(y))
+  expect layout(stack) == "Up a 0, Up b 72" and stack.is_fanned_out() == (y < 136)
+}
+
+test "a small lasting notice isn't pinned ahead of one that doesn't fit" {
+  var stack = Stack.new(two_pins)
+  stack.post(at(0s), Notice { ..upload("Tall"), height: each(553, 0x7fff_ffff) })
+  stack.post(at(0s), upload("Small"))
+  stack.post(at(0s), news("Saved"))
+  expect layout(stack) == "Saved 0" and stack.waiting_count() == 2
+}
