@@ -25,9 +25,14 @@ test "the largest measurements don't overflow" {
     max_shown: Int.max_value(),
     gap: each(0, most),
     peek: most,
+    max_pinned: each(0, 1, Int.max_value()),
   })
 
   for text in ["a", "b", "c"] { stack.post(at(0s), Notice { text, height: most / 2 }) }
+  for text in ["e", "f"] {
+    stack.post(at(0s), Notice { text, height: most / 2, progress: 0 })
+  }
+
   stack.move_pointer(at(0s), point(0))
   stack.post(at(0s), Notice { text: "d", height: most, importance: :urgent })
   expect stack.placements().all(placed => placed.offset + placed.height <= most)

@@ -37,13 +37,14 @@ pub fn notice_from(number: u16) -> Notice {
   }
 }
 
-pub fn shape_from(number: u8) -> Shape {
+pub fn shape_from(number: u8, may_pin: Bool) -> Shape {
   Shape {
     width: [360, 360, 100][number % 3],
     max_height: [600, 140, 50, 600][number % 4],
     max_shown: [3, 3, 1, 2, 9][number % 5],
     gap: [8, 0, 3, 20][number / 16 % 4],
     peek: [8, 50, 0, 2][number / 64],
+    max_pinned: if may_pin { [2, 2, 1, 1, 0, 3, 99][number % 7] } else { 0 },
   }
 }
 

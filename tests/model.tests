@@ -19,7 +19,7 @@ data Card {
   read_on_ticket: Duration = 0s,
 }
 
-data Frame { id: Id, offset: Int, height: Int, buttons: List<Text> }
+data Frame { id: Id, offset: Int, height: Int, buttons: List<Text>, is_covered: Bool = false }
 
 fn Frame.end(self) -> Int { @offset + @height }
 
@@ -50,6 +50,7 @@ fn merge_key(notice: Notice) -> Notice? {
 type Model {
   shape: Shape,
   pace: Pace,
+  may_pin: Bool,
   now: Duration = 0s,
   pointer: Point? = none,
   is_visible: Bool = true,
@@ -77,7 +78,28 @@ fn Model.time_left(self, card: Card) -> Duration? {
   @time_for(card.notice).map(time => time - card.read_since_renewal)
 }
 
-fn Model.is_reading(self) -> Bool { @is_visible and @fan_end is none and not @cards.is_empty() }
+fn Model.pile_beside(self, pins: [Card]) -> List<Card> { @cards.filter(card => not pins.has(card)) }
+
+// Starts with all that the setting allows, and gives up the last until the rest fit.
+fn Model.pins(self) -> List<Card> {
+  var pins = @cards.filter(card => is_lasting(card.notice))
+  pins.truncate(@shape.max_pinned)
+  while not pins.is_empty() {
+    whole = pins + @pile_beside(pins).first_items(1)
+    height = whole.sum(card => card.notice.height) + @shape.gap * (whole.size - 1)
+    if height <= @shape.max_height { break }
+    _ = pins.pop()
+  }
+
+  pins
+}
+
+// The position of the card that the user is reading.
+fn Model.being_read(self) -> Int? {
+  if not @is_visible or @fan_end is not none { return none }
+  pins = @pins()
+  @cards.find_where(card => not pins.has(card))
+}
 
 fn Model.is_pointing(self, from: Int, to: Int) -> Bool {
   @pointer is some(point) and 0 <= point.x < @shape.width and from <= point.y < to
@@ -102,10 +124,10 @@ fn Model.wait(edit self, delay: Duration) {
   if delay <= 0s { return }
   @now += delay
   if @frames.is_empty() { @time_empty += delay }
-  if not @is_reading() { return }
-  @cards[0].read_since_renewal += delay
-  @cards[0].read_on_ticket += delay
-  if @time_left(@cards[0]) is some(left) and left <= 0s { @end(@cards[0].id, :expired) }
+  front = @being_read() else return
+  @cards[front].read_since_renewal += delay
+  @cards[front].read_on_ticket += delay
+  if @time_left(@cards[front]) is some(left) and left <= 0s { @end(@cards[front].id, :expired) }
 }
 
 fn Model.renew(edit self, index: Int, notice: Notice) {
@@ -145,8 +167,10 @@ fn Model.update(edit self, id: Id, notice: Notice) -> Bool {
 
 // The frames of a fan that has just opened.
 fn Model.fresh_fan(self) -> List<Frame> {
-  frames = List.filled_by(min(@cards.size, @shape.max_shown), i => {
-    @cards[i].frame_at(@cards[..i].sum(card => card.notice.height + @shape.gap))
+  pins = @pins()
+  cards = pins + @pile_beside(pins).first_items(@shape.max_shown)
+  frames = List.filled_by(cards.size, i => {
+    cards[i].frame_at(cards[..i].sum(card => card.notice.height + @shape.gap))
   })
 
   frames.filter(frame => frame.offset == 0 or frame.end() <= @shape.max_height)
@@ -172,7 +196,9 @@ fn Model.lay_out(edit self) {
   fan = @fresh_fan()
   if @fan_end is some(end) and @is_pointing(0, end) and @time_empty < 500ms {
     var reach = end
-    for arrival in fan.filter(frame => @frames.all(held => held.id != frame.id)) {
+    for card in @cards {
+      arrival = fan.first_where(frame => frame.id == card.id) else continue
+      if @frames.any(held => held.id == card.id) { continue }
       offset = @place_for(arrival.height, reach) else break
       @frames.push(Frame { ..arrival, offset })
       reach = max(reach, far_end(@frames))
@@ -183,11 +209,17 @@ fn Model.lay_out(edit self) {
     if @cards.is_empty() or not @frames.is_empty() { return }
   }
 
-  pile = List.filled_by(fan.size, i => Frame {
-    id: fan[i].id,
-    offset: fan[1..i + 1].sum(frame => min(frame.height, @shape.peek)),
-    height: fan[0].height,
-    buttons: if i == 0 { fan[0].buttons } else { [] },
+  front = @pins().size
+  pile = List.filled_by(fan.size, i => {
+    if i <= front { return fan[i] }
+    Frame {
+      id: fan[i].id,
+      offset: fan[front].offset
+        + fan[front + 1..i + 1].sum(frame => min(frame.height, @shape.peek)),
+      height: fan[front].height,
+      buttons: [],
+      is_covered: true,
+    }
   })
 
   is_open = @is_pointing(0, far_end(pile))
@@ -203,7 +235,7 @@ fn Model.placement(self, frame: Frame) -> Placement {
     count: card.count,
     offset: frame.offset,
     height: frame.height,
-    is_covered: @fan_end is none and card.id != @cards[0].id,
+    is_covered: frame.is_covered,
     is_hovered: @is_pointing(frame.offset, frame.end()),
     buttons: frame.buttons.map(label => Button {
       label,
@@ -214,7 +246,7 @@ fn Model.placement(self, frame: Frame) -> Placement {
 }
 
 fn Model.next_expiry(self) -> MonotonicTime? {
-  if @is_reading() { at(@now + try @time_left(@cards[0])) } else { none }
+  at(@now + try @time_left(@cards[try @being_read()]))
 }
 
 // Picks one of the first notices in line, or else a recent id, which may be unused or have ended.
@@ -256,7 +288,7 @@ fn play(edit stack: Stack, edit model: Model, step: Step) {
       stack.set_visible(now, is_visible)
     }
     :resize(number) => {
-      model.shape = shape_from(number)
+      model.shape = shape_from(number, model.may_pin)
       stack.set_shape(now, model.shape)
     }
     :advance => stack.advance(now)
@@ -272,7 +304,9 @@ const paces = [
 ]
 
 fn compare_session(settings: u8, steps: [Step]) {
-  var model = Model { shape: shape_from(settings), pace: paces[settings / 3 % paces.size] }
+  may_pin = each(false, true)
+  pace = paces[settings / 3 % paces.size]
+  var model = Model { shape: shape_from(settings, may_pin), pace, may_pin }
   var stack = Stack.new(model.shape, model.pace)
   stack.advance(at(0s))
   for i, step in steps {

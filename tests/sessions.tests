@@ -135,7 +135,7 @@ fn Watcher.perform(edit self, now: MonotonicTime, action: Action) {
       @stack.set_visible(now, is_visible)
     }
     :resize(number) => {
-      @shape = shape_from(number)
+      @shape = shape_from(number, false)
       @stack.set_shape(now, @shape)
     }
     :advance => @stack.advance(now)
