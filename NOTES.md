@@ -1,11 +1,10 @@
 # Notes
 
 ## Open questions about the spec
-- What should happen when one call both brings the pointer onto a closed pile and changes its pins? A late
-  `move_pointer` can, if the front expires and the next is too tall for the pins to stay. So can a new
-  shape that widens the pile to the pointer. "Every call settles this afresh" would then move the notice
-  that I'm aiming at, against rules 5 and 13. For now those rules win: the fan opens around the notices
-  that were drawn whole, and the others join it as they join any open fan.
+- What should happen when the front expires in the very `move_pointer` that comes onto a closed pile, and
+  the next front is too tall for all the pins to stay? "Every call settles this afresh" would put it in
+  place of the pin that I'm aiming at, against rules 5 and 13. For now those rules win: the fan opens
+  around the pins as they were drawn, and the tall notice waits for a place, as in any open fan.
 
 ## Rules that must always hold
 1. Every notice that I post ends exactly once: as expired, dismissed, acted on or merged.

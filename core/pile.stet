@@ -110,6 +110,10 @@ pub fn Pile.is_hovered(self, slot: Slot) -> Bool {
 // That protects the button that the pointer is heading for as well as the one that it's on. A fan
 // that shows nothing, and has no place for the first in line, starts again at the edge. That can
 // put a notice under the pointer, but otherwise none would be shown.
+//
+// The front can expire in the very call that brings the pointer onto a closed pile, and a taller
+// one can cost a notice its pin. If that would move a notice that was drawn whole, the pile is held
+// as a fan is.
 pub fn Pile.arrange(
   edit self,
   now: MonotonicTime,
@@ -139,11 +143,15 @@ pub fn Pile.arrange(
   pins = pin_lasting(entries, shape)
   spread = spread_out(pins, entries, shape)
   has_lapsed = @emptied_at is some(time) and now - time >= double_click_time
-  if not has_lapsed
-      and @reach is some(reach)
-      and pointer is some(point)
-      and is_over(point, shape, 0, reach) {
-    var slots = @slots.filter(slot => entries.any(entry => entry.id == slot.id))
+  reach = @reach else far_end(@slots)
+  is_held = if @is_fanned_out() {
+    not has_lapsed
+  } else {
+    is_over(pointer, @shape, 0, reach) and @would_move(spread.first_items(pins.size + 1), entries)
+  }
+
+  if is_held and pointer is some(point) and is_over(point, shape, 0, reach) {
+    var slots = @uncovered().filter(slot => entries.any(entry => entry.id == slot.id))
 
     // Notices join in the order of the line. With no pins, those to show are simply its first.
     new_reach = if pins.is_empty() {
@@ -167,6 +175,15 @@ pub fn Pile.arrange(
   } else {
     Pile { shape, pointer, slots: piled, pinned: pins.size }
   }
+}
+
+fn Pile.uncovered(self) -> [Slot] {
+  if @is_fanned_out() { @slots } else { @slots.first_items(@pinned + 1) }
+}
+
+// Whether a live notice that's drawn whole lacks its slot among these.
+fn Pile.would_move(self, whole: [Slot], entries: [Entry]) -> Bool {
+  @uncovered().any(slot => not whole.has(slot) and entries.any(entry => entry.id == slot.id))
 }
 
 fn is_over(pointer: Point?, shape: Shape, from: Int, to: Int) -> Bool {

@@ -59,6 +59,7 @@ type Model {
   cards: List<Card> = [],
   endings: List<Ending> = [],
   frames: List<Frame> = [],
+  drawn_width: Int = 0,
   // The furthest that the fan has reached since it opened, or none if it's closed.
   fan_end: Int? = none,
   // How long it is since anything was shown.
@@ -192,8 +193,17 @@ fn Model.place_for(self, height: Int, reach: Int) -> Int? {
 fn Model.lay_out(edit self) {
   @cards.sort_by(card => (class_of(card.notice), card.ticket))
   if not @frames.is_empty() { @time_empty = 0s }
-  @frames = @frames.filter(frame => @position(frame.id) is not none)
+  drawn_end = far_end(@frames)
+  is_on_drawn = @is_pointing(0, drawn_end) and @pointer is some(point) and point.x < @drawn_width
+  @drawn_width = @shape.width
+  @frames = @frames.filter(frame => not frame.is_covered and @position(frame.id) is not none)
   fan = @fresh_fan()
+  front = @pins().size
+
+  // Fanning out moves no notice that was shown whole, even if the pins have just changed.
+  would_move = @frames.any(frame => not fan.first_items(front + 1).has(frame))
+  if @fan_end is none and is_on_drawn and would_move { @fan_end = drawn_end }
+
   if @fan_end is some(end) and @is_pointing(0, end) and @time_empty < 500ms {
     var reach = end
     for card in @cards {
@@ -209,7 +219,6 @@ fn Model.lay_out(edit self) {
     if @cards.is_empty() or not @frames.is_empty() { return }
   }
 
-  front = @pins().size
   pile = List.filled_by(fan.size, i => {
     if i <= front { return fan[i] }
     Frame {

@@ -147,3 +147,35 @@ test "a small lasting notice isn't pinned ahead of one that doesn't fit" {
   stack.post(at(0s), news("Saved"))
   expect layout(stack) == "Saved 0" and stack.waiting_count() == 2
 }
+
+test "an open fan doesn't move when the setting changes" {
+  var stack = Stack.new(two_pins)
+  _ = post_six(edit stack)
+  stack.move_pointer(at(0s), aim(100))
+  stack.set_shape(at(1s), Shape {})
+  expect layout(stack) == "Up a 0, Up b 72, A 144, B 192, C 240" and hovered(stack) == "Up b"
+  stack.move_pointer(at(2s), none)
+  expect layout(stack) == "A 0, (B 8), (C 16)"
+}
+
+test "a pin that's lost just as the pointer arrives stays under it" {
+  var stack = Stack.new(Shape { ..two_pins, max_height: 184 })
+  for notice in [upload("Up a"), upload("Up b"), news("Saved")] { stack.post(at(0s), notice) }
+  stack.post(at(0s), Notice { text: "Deleted", height: 64, buttons: ["Undo"] })
+  expect layout(stack) == "Up a 0, Up b 72, Saved 144"
+
+  // "Saved" expires in this call, and "Deleted" only fits beside one pin.
+  stack.move_pointer(at(2300ms), aim(100))
+  expect layout(stack) == "Up a 0, Up b 72" and hovered(stack) == "Up b"
+  stack.move_pointer(at(3s), none)
+  expect layout(stack) == "Up a 0, Deleted 72"
+}
+
+test "a pile that widens to a resting pointer opens in its new shape" {
+  var stack = Stack.new(Shape { width: 200 })
+  stack.move_pointer(at(0s), aim(20))
+  for notice in [upload("Up a"), news("Saved")] { stack.post(at(0s), notice) }
+  expect layout(stack) == "Saved 0, (Up a 8)"
+  stack.set_shape(at(1s), two_pins)
+  expect layout(stack) == "Up a 0, Saved 72" and stack.is_fanned_out()
+}

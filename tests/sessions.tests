@@ -4,7 +4,7 @@ import notices { Id, Notice, Placement, Point, Reason, Shape, Stack }
 import ./generated {
   Action, Step, busy_session, clicking_session, label_from, notice_from, point_from, shape_from,
 }
-import ./helpers { at, endings }
+import ./helpers { at, boxes, endings }
 
 data Live { id: Id, notice: Notice, count: Int = 1, time_read: Duration = 0s }
 
@@ -23,8 +23,9 @@ fn Live.time_left(self) -> Duration? {
 }
 
 type Watcher {
-  stack: Stack = Stack.new(),
-  shape: Shape = Shape {},
+  stack: Stack,
+  shape: Shape,
+  may_pin: Bool,
   pointer: Point? = none,
   is_visible: Bool = true,
   now: Duration = 0s,
@@ -135,7 +136,7 @@ fn Watcher.perform(edit self, now: MonotonicTime, action: Action) {
       @stack.set_visible(now, is_visible)
     }
     :resize(number) => {
-      @shape = shape_from(number, false)
+      @shape = shape_from(number, @may_pin)
       @stack.set_shape(now, @shape)
     }
     :advance => @stack.advance(now)
@@ -163,14 +164,42 @@ fn Watcher.check_layout(self) {
     for i in 1..shown.size {
       expect shown[i - 1].offset + shown[i - 1].height <= shown[i].offset
     }
-  } else if shown.first() is some(front) {
-    expect front.offset == 0 and front.height == front.notice.height and not front.is_covered
-    expect front.buttons.map(button => button.label) == front.notice.buttons
-    expect @live.all(live => Int(live.notice.importance) <= Int(front.notice.importance))
-    expect shown.size <= @shape.max_shown and shown.all(placed => not placed.is_hovered)
-    for placed in shown[1..] {
-      expect placed.is_covered and placed.offset + placed.height <= @shape.max_height
-    }
+  } else if not shown.is_empty() {
+    @check_closed_pile(shown)
+  }
+}
+
+// The last notice that's whole is the pile's front, unless all that are live are pinned.
+fn Watcher.check_closed_pile(self, shown: [Placement]) {
+  whole = shown.first_items(shown.count(placed => not placed.is_covered))
+  for i, placed in whole {
+    expect placed.offset == whole[..i].sum(nearer => nearer.height + @shape.gap)
+    expect placed.height == placed.notice.height and not placed.is_covered
+    expect placed.buttons.map(button => button.label) == placed.notice.buttons
+  }
+
+  pins = whole[..whole.size - 1]
+  expect pins.size <= @shape.max_pinned and pins.all(pin => pin.time_left is none)
+  front = whole[pins.size]
+  pile = @live.filter(live => pins.all(pin => pin.id != live.id))
+  expect pile.all(live => Int(live.notice.importance) <= Int(front.notice.importance))
+  if @is_visible {
+    expect @stack.next_expiry() == front.time_left.map(left => at(@now + left))
+  }
+
+  expect shown.size - pins.size <= @shape.max_shown and shown.all(placed => not placed.is_hovered)
+  expect shown[whole.size..].all(placed => placed.is_covered and placed.offset >= front.offset)
+  expect shown[1..].all(placed => placed.offset + placed.height <= @shape.max_height)
+}
+
+// If the pointer has come onto a closed pile, only covered notices have moved.
+fn Watcher.check_opening(self, closed: [Placement]) {
+  point = @pointer else return
+  last = closed.last() else return
+  if not (0 <= point.x < @shape.width and 0 <= point.y < last.offset + last.height) { return }
+  for placed in closed {
+    if placed.is_covered or not @live.any(live => live.id == placed.id) { continue }
+    expect boxes(@stack).has((placed.id, placed.offset, placed.height))
   }
 }
 
@@ -223,14 +252,21 @@ fn Watcher.check_arrivals(edit self, before: [Placement]) {
 
 fn Watcher.play(edit self, step: Step) {
   before = @stack.placements()
+  was_closed = not @stack.is_fanned_out()
+  drawn_in = @shape
   delay = step.duration()
   now = at(@now + delay)
   @wait(delay)
   @perform(now, step.action)
   @check_books()
   @check_layout()
-  @check_aim(before)
   @check_arrivals(before)
+
+  // A pointer that was beside the pile was on no notice, so a new shape may lay the pins afresh.
+  has_pins = drawn_in.max_pinned > 0 or @shape.max_pinned > 0
+  if has_pins and @pointer is some(point) and point.x >= drawn_in.width { return }
+  if was_closed { @check_opening(before) }
+  @check_aim(before)
 }
 
 // Once the user looks on and closes only what asks to be closed, everything ends.
@@ -238,7 +274,8 @@ fn Watcher.finish(edit self) {
   @play(Step { delay: 0, action: :leave })
   @play(Step { delay: 0, action: :set_visible(true) })
   for _ in 0..@live.size {
-    front = @stack.placements()[0]
+    shown = @stack.placements()
+    front = shown.last_where(placed => not placed.is_covered) else panic("nothing can be read")
     if front.time_left is some(left) {
       expect @stack.next_expiry() == at(@now + left)
       @wait(left)
@@ -255,7 +292,8 @@ fn Watcher.finish(edit self) {
 }
 
 fn play_session(steps: [Step]) {
-  var watcher = Watcher {}
+  shape = Shape { max_pinned: each(0, 2) }
+  var watcher = Watcher { stack: Stack.new(shape), shape, may_pin: shape.max_pinned > 0 }
   watcher.stack.advance(at(0s))
   for step in steps { watcher.play(step) }
   watcher.finish()
