@@ -151,7 +151,10 @@ pub fn Pile.arrange(
   }
 
   if is_held and pointer is some(point) and is_over(point, shape, 0, reach) {
-    var slots = @uncovered().filter(slot => entries.any(entry => entry.id == slot.id))
+    uncovered = @uncovered().size
+    var slots = @slots.take()
+    slots.truncate(uncovered)
+    slots.retain(slot => entries.any(entry => entry.id == slot.id))
 
     // Notices join in the order of the line. With no pins, those to show are simply its first.
     new_reach = if pins.is_empty() {
@@ -162,7 +165,7 @@ pub fn Pile.arrange(
     }
 
     if entries.is_empty() or not slots.is_empty() {
-      prove not @has_to_start_again(entries, shape, point)
+      prove not (old self).has_to_start_again(entries, shape, point)
       emptied_at: MonotonicTime? = if slots.is_empty() { @emptied_at else now } else { none }
       self = Pile { shape, pointer, slots, reach: new_reach, emptied_at }
       return
@@ -358,7 +361,9 @@ fn piled_up(spread: [Slot], pinned: Size, peek: Pixels) -> List<Slot> {
   }
 
   front = spread.get(pinned) else return spread
-  var slots = copy spread[..pinned + 1], offset: Int = front.offset
+  var slots = List<Slot>(), offset: Int = front.offset
+  slots.reserve(spread.size)
+  slots.extend(spread[..pinned + 1])
   for slot in spread[pinned + 1..] {
     offset += min(peek, slot.height)
     slots.push(Slot { id: slot.id, offset, height: front.height, buttons: [] })
