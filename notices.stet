@@ -12,7 +12,7 @@ part rules
 must only panic explicitly
 
 import ./core/notice
-import ./core/pile { Pile, Slot, is_under }
+import ./core/pile { Pile, Slot, front_beside, is_among, is_under, pins_of }
 import ./core/queue { Entry, Queue }
 
 pub type Notice = notice.Notice
@@ -78,6 +78,20 @@ pub type Stack {
       @pile.extends(old @pile, @queue.entries)
     } else {
       @pile.is_laid_afresh(@queue.entries)
+    }
+  }
+
+  // Fanning out moves no notice that was shown whole, even one that has just lost its pin.
+  claim every pub method {
+    if @pile.comes_onto(old @pile) { @pile.keeps_whole(old @pile, @queue.entries) }
+  }
+
+  // Only an expiry beside a pin can keep a closed pile from being laid afresh.
+  claim every pub method {
+    if (old self).is_arranged()
+        and old @pile.reach is none
+        and @pile.holds_open(old @pile, @now, @queue.entries) {
+      old @pile.pinned > 0 and @queue.entries.size < old @queue.entries.size
     }
   }
 
@@ -206,7 +220,7 @@ pub fn Stack.advance(edit self, now: MonotonicTime) {
 // Says where the pointer is, or with none, that it has left the window or a finger has lifted.
 pub fn Stack.move_pointer(edit self, now: MonotonicTime, pointer: Point?) {
   claim @now == max(old @now, now) and @pile.pointer == pointer
-  claim if (old self).is_arranged() { keeps_front(old self, self) }
+  claim if (old self).is_arranged() { keeps_pins_and_front(old self, self) }
 
   @pass_time(now)
   @pile.arrange(@now, @queue.entries, @pile.shape, pointer)
@@ -232,6 +246,8 @@ pub fn Stack.set_shape(edit self, now: MonotonicTime, shape: Shape) {
 // Returns the notices to draw, nearest the edge first. Paint them in reverse, so that the front one
 // ends up on top.
 pub fn Stack.placements(self) -> List<Placement> {
+  spec pins = pins_of(@queue.entries, @pile.shape)
+
   claim result.size == @pile.slots.size
   claim every i, placed in result { is_drawn_as(@pile.slots[i], placed) }
   claim every placed in result { @queue.entries.any(entry => has_contents_of(entry, placed)) }
@@ -245,9 +261,32 @@ pub fn Stack.placements(self) -> List<Placement> {
     if placed.is_covered or placed.is_hovered { not @is_readable(placed.id) }
   }
 
+  // A pin never counts down, so one that was meant to expire would stay for ever.
+  claim pins.size <= @pile.shape.max_pinned and every pin in pins { pin.time_left is none }
+
+  // Each pin is drawn whole, and nothing is drawn on it.
+  claim if @is_arranged() and @pile.reach is none {
+    pins.size <= result.size and every i, pin in pins {
+      is_drawn_whole(pin, result[i]) and every j in i + 1..result.size {
+        result[i].offset + result[i].height <= result[j].offset
+      }
+    }
+  }
+
+  // Pins never keep news away: the first of the others is drawn whole, and is being read.
+  claim if @is_arranged()
+      and @pile.reach is none
+      and front_beside(pins, @queue.entries) is some(front) {
+    result.get(pins.size) is some(placed)
+      and is_drawn_whole(front, placed)
+      and @is_readable(front.id) == @is_visible
+  }
+
   claim if @is_arranged() and @pile.reach is none {
     every entry in @queue.entries {
-      result.first() is some(front) and Int(entry.notice.importance) <= Int(front.notice.importance)
+      is_among(entry, pins)
+        or (result.get(pins.size) is some(front)
+          and Int(entry.notice.importance) <= Int(front.notice.importance))
     }
   }
 
@@ -316,14 +355,26 @@ fn Stack.pass_time(edit self, now: MonotonicTime) {
       and every entry in @queue.entries { has_counted_on(old self, self, entry) }
   }
 
-  claim if (old @queue.entries).first() is some(front)
-      and @queue.entries.any(entry => entry.id == front.id) {
-    @queue.entries[0].id == front.id and @queue.entries[0].notice == front.notice
+  claim if (old self).is_arranged() and @queue.entries.size == old @queue.entries.size {
+    @is_arranged()
   }
 
   proof queue.entries_are_live(@queue)
   if now <= @now { return }
-  if @being_read() is some(id) { @queue.count_down(id, now - @now) }
+  if @being_read() is some(id) {
+    spec before = @queue.entries
+
+    @queue.count_down(id, now - @now)
+    proof {
+      if @pile.shows(before)
+          and @queue.entries.size == before.size
+          and before.find_where(entry => entry.id == id) is some(at)
+          and before[at].notice.expires() {
+        pile.reading_moves_nothing(@pile, before, at, @queue.entries[at])
+      }
+    }
+  }
+
   @now = now
 }
 

@@ -4,12 +4,12 @@ part of notices
 
 spec fn Stack.is_arranged(self) -> Bool { @pile.shows(@queue.entries) }
 
-// Whether the user can read a notice: it's drawn in front, in a visible window, and the pointer
+// Whether the user can read a notice: it's the pile's front, in a visible window, and the pointer
 // isn't holding the pile open.
 spec fn Stack.is_readable(self, id: Id) -> Bool {
   @is_visible
     and @pile.reach is none
-    and @pile.slots.first() is some(front)
+    and @pile.slots.get(@pile.pinned) is some(front)
     and front.id == id
     and not is_under(@pile.pointer, @pile.shape, front)
 }
@@ -56,11 +56,12 @@ spec fn Stack.reading_until(self, now: MonotonicTime, id: Id) -> Duration {
 spec fn Stack.live_at(self, now: MonotonicTime) -> [Entry] {
   opaque
   entries = @queue.entries
-  left = entries.first()?.time_left else return entries
-  front = entries[0]
+  at = entries.find_where(entry => @is_readable(entry.id)) else return entries
+  front = entries[at]
+  left = front.time_left else return entries
   time = @reading_until(now, front.id)
-  if left <= time { return entries.without(0) }
-  entries.with_item_at(0, Entry {
+  if left <= time { return entries.without(at) }
+  entries.with_item_at(at, Entry {
     ..front,
     time_left: left - time,
     turn_left: front.turn_left - time,
@@ -70,7 +71,7 @@ spec fn Stack.live_at(self, now: MonotonicTime) -> [Entry] {
 // The endings that it finds.
 spec fn Stack.endings_at(self, now: MonotonicTime) -> [Ending] {
   opaque
-  if @queue.entries.first() is some(front)
+  if @queue.entries.first_where(entry => @is_readable(entry.id)) is some(front)
       and front.time_left is some(left)
       and left <= @reading_until(now, front.id) {
     @queue.endings + [Ending { id: front.id, notice: front.notice, reason: :expired }]
@@ -112,13 +113,20 @@ spec fn holds_aim(before: Stack, after: Stack) -> Bool {
   }
 }
 
-// Fanning out doesn't move the front notice, which is the only one whose buttons were showing.
-spec fn keeps_front(before: Stack, after: Stack) -> Bool {
-  if before.pile.reach is none
-      and before.pile.slots.first() is some(front)
-      and after.queue.entries.any(entry => entry.id == front.id) {
-    after.pile.slots.first() == front
+// Unless the front has expired, the pins and the front stay as they were, wherever the pointer
+// goes.
+spec fn keeps_pins_and_front(before: Stack, after: Stack) -> Bool {
+  if before.pile.reach is none and after.queue.entries.size == before.queue.entries.size {
+    after.pile.uncovered().starts_with(before.pile.uncovered())
   }
+}
+
+// Whether a notice is drawn at its full height, with its own buttons, and isn't covered.
+spec fn is_drawn_whole(entry: Entry, placed: Placement) -> Bool {
+  placed.id == entry.id
+    and placed.height == entry.notice.height
+    and placed.buttons.map(button => button.label) == entry.notice.buttons
+    and not placed.is_covered
 }
 
 spec fn is_drawn_as(slot: Slot, placed: Placement) -> Bool {

@@ -1,7 +1,7 @@
 // Which notices are shown, and where. An offset is a distance from the edge that the pile grows
 // away from, so the same numbers serve a pile at the top of a window and one at the bottom.
 
-part pile_rules
+part pile_rules, pin_rules, pin_lemmas
 
 import ./notice { Extent, Pixels }
 import ./queue { Entry, Id }
@@ -52,11 +52,23 @@ pub type Pile {
     if is_under(@pointer, @shape, slot) { @reach is not none }
   }
 
+  // That goes for the gaps beside the pins too.
+  claim @reach is not none or not is_within(@pointer, @shape, reach_over(@slots, 0))
+
   // Nor does a fan stay open, with its countdowns stopped, once the pointer has left it.
   claim if @reach is some(reach) { is_within(@pointer, @shape, reach) }
 
+  // The last slot is the one that reaches furthest.
+  claim every slot in @slots { slot.end() <= far_end(@slots) }
+  claim Pixels.of(far_end(@slots)) is not none
+
   // No notice is shown twice.
   claim @slots.all_distinct(slot => slot.id)
+
+  // Nothing is on top of a pin.
+  claim @pinned <= @slots.size and every j in 0..@slots.size {
+    every i in 0..min(j, @pinned) { @slots[i].offset + @slots[i].height <= @slots[j].offset }
+  }
 
   // In a fan, no notice is on top of another.
   claim if @reach is some(reach) {
@@ -75,19 +87,14 @@ spec fn are_apart(slots: [Slot]) -> Bool {
   }
 }
 
-// Whether a slot is at the edge, with all of the entry's height and buttons.
-pub spec fn is_front_for(slot: Slot, entry: Entry) -> Bool {
-  slot.id == entry.id
-    and slot.offset == 0
-    and slot.height == entry.notice.height
-    and slot.buttons == entry.notice.buttons
-}
-
-// Whether the pile shows only these entries, and has the first in front unless it's fanned out.
+// Whether the pile shows only these entries, with the pins and the front whole unless it's fanned
+// out.
 pub spec fn Pile.shows(self, entries: [Entry]) -> Bool {
   (every slot in @slots { entries.any(entry => entry.id == slot.id) })
     and @slots.is_empty() == entries.is_empty()
-    and (@reach is not none or entries.is_empty() or is_front_for(@slots[0], entries[0]))
+    and if @reach is none {
+      @pinned == pins_of(entries, @shape).size and are_pins_and_front(@uncovered(), entries, @shape)
+    }
 }
 
 pub fn Pile.new(shape: Shape) -> Pile { Pile { shape } }
@@ -137,13 +144,17 @@ pub fn Pile.arrange(
     }
   }
 
-  // Fanning out leaves the front notice where it is in the pile.
-  claim if old @reach is none and not entries.is_empty() { is_front_for(@slots[0], entries[0]) }
+  // Fanning out moves no notice that was whole. If none had to move, it's simply laid afresh.
+  claim if @comes_onto(old self) { @keeps_whole(old self, entries) }
+  claim if old @reach is none and old @shape == shape and (old self).shows(entries) {
+    @uncovered().starts_with((old self).uncovered()) and not @holds_open(old self, now, entries)
+  }
 
   pins = pin_lasting(entries, shape)
   spread = spread_out(pins, entries, shape)
   has_lapsed = @emptied_at is some(time) and now - time >= double_click_time
   reach = @reach else far_end(@slots)
+  proof moves_as_stated(self, spread, entries, shape)
   is_held = if @is_fanned_out() {
     not has_lapsed
   } else {
@@ -154,33 +165,47 @@ pub fn Pile.arrange(
     uncovered = @uncovered().size
     var slots = @slots.take()
     slots.truncate(uncovered)
+    prove slots == (old self).uncovered()
     slots.retain(slot => entries.any(entry => entry.id == slot.id))
-
-    // Notices join in the order of the line. With no pins, those to show are simply its first.
-    new_reach = if pins.is_empty() {
-      add_arrivals(edit slots, reach, entries[..spread.size], shape, point)
-    } else {
-      chosen = entries.filter(entry => spread.any(slot => slot.id == entry.id))
-      add_arrivals(edit slots, reach, chosen, shape, point)
-    }
-
+    new_reach = take_in(edit slots, reach, spread, pins.size, entries, shape, point)
     if entries.is_empty() or not slots.is_empty() {
       prove not (old self).has_to_start_again(entries, shape, point)
       emptied_at: MonotonicTime? = if slots.is_empty() { @emptied_at else now } else { none }
       self = Pile { shape, pointer, slots, reach: new_reach, emptied_at }
+      prove @holds_open(old self, now, entries)
       return
     }
+
+    prove (old self).has_to_start_again(entries, shape, point)
   }
 
-  piled = piled_up(spread, pins.size, shape.peek)
-  self = if is_over(pointer, shape, 0, far_end(piled)) {
+  self = lay_afresh(spread, pins.size, entries, shape, pointer)
+  prove not @holds_open(old self, now, entries)
+}
+
+// Piles the slots up, unless the pointer would then be on them.
+fn lay_afresh(
+  take spread: List<Slot>,
+  pinned: Size,
+  entries: [Entry],
+  shape: Shape,
+  pointer: Point?,
+) -> Pile {
+  proved require is_fresh_fan(spread, entries, shape) and pinned == pins_of(entries, shape).size
+  claim result.shape == shape and result.pointer == pointer and result.emptied_at is none
+  claim result.shows(entries) and result.is_laid_afresh(entries)
+  claim result.uncovered().starts_with((old spread).first_items(pinned + 1))
+
+  piled = piled_up(spread, pinned, shape.peek)
+  prove far_end(piled) == closed_reach(shown_of(entries, shape), pinned, shape)
+  if is_over(pointer, shape, 0, far_end(piled)) {
     Pile { shape, pointer, reach: far_end(spread), slots: spread }
   } else {
-    Pile { shape, pointer, slots: piled, pinned: pins.size }
+    Pile { shape, pointer, slots: piled, pinned }
   }
 }
 
-fn Pile.uncovered(self) -> [Slot] {
+pub fn Pile.uncovered(self) -> [Slot] {
   if @is_fanned_out() { @slots } else { @slots.first_items(@pinned + 1) }
 }
 
@@ -195,6 +220,42 @@ fn is_over(pointer: Point?, shape: Shape, from: Int, to: Int) -> Bool {
 
 fn far_end(slots: [Slot]) -> Int {
   if slots.last() is some(slot) { slot.end() } else { 0 }
+}
+
+// Lets the notices that a fresh fan would show join an open one, in the order of the line, and
+// returns its new reach.
+fn take_in(
+  edit slots: List<Slot>,
+  reach: Pixels,
+  spread: [Slot],
+  pinned: Size,
+  entries: [Entry],
+  shape: Shape,
+  point: Point,
+) -> Pixels {
+  proved require is_fresh_fan(spread, entries, shape) and pinned == pins_of(entries, shape).size
+  proved require entries.all_distinct(entry => entry.id) and slots.all_distinct(slot => slot.id)
+  proved require are_apart(slots) and far_end(slots) <= reach and 0 <= point.y < reach
+  claim slots.all_distinct(slot => slot.id) and are_apart(slots)
+  claim result == reach_over(slots, reach) and only_adds(old slots, slots, entries)
+  claim have_joined(old slots, slots, reach, chosen_of(entries, shape), shape, point)
+  claim every slot in slots { (old slots).has(slot) or not is_under(point, shape, slot) }
+  claim if (old slots).is_empty() and entries.first() is some(first) {
+    slots.is_empty() == not has_place([], first.notice.height, shape, point)
+  }
+
+  // With no pins they're simply the first in line, so there's no need to search or copy.
+  if pinned == 0 {
+    proof chosen_without_pins(entries, shape)
+    return add_arrivals(edit slots, reach, entries[..spread.size], shape, point)
+  }
+
+  chosen = entries.filter(entry => spread.any(slot => slot.id == entry.id))
+  proof shown_are_live(entries, shape)
+  proof chosen_are_spread(spread, entries, shape)
+  prove chosen == chosen_of(entries, shape)
+  prove chosen.first() == entries.first()
+  add_arrivals(edit slots, reach, chosen, shape, point)
 }
 
 // Adds those of the chosen that the fan lacks, while there's room, and returns its new reach. This
@@ -258,11 +319,27 @@ fn add_arrivals(
 // Lays lasting notices end to end from the edge, in the order of the line, for as long as each
 // leaves room for the notice that would then be the pile's front.
 fn pin_lasting(entries: [Entry], shape: Shape) -> List<Slot> {
+  proved require entries.all_distinct(entry => entry.id)
+  claim are_spread(result, pins_of(entries, shape), shape)
+  claim are_apart(result) and far_end(result) <= shape.max_height
+
   var pins = List<Slot>(), offset = 0, front_at = 0
   for at, entry in entries {
+    invariant pins.size <= min(shape.max_pinned, lasting(entries).size)
+    invariant lasting(entries[..at]) == lasting(entries)[..pins.size]
+    invariant are_spread(pins, lasting(entries)[..pins.size], shape)
+    invariant offset == fan_offset(lasting(entries)[..pins.size], shape)
+    invariant pins.is_empty() or can_pin(pins.size, entries, shape)
+    invariant are_apart(pins) and far_end(pins) <= min(offset, shape.max_height)
+    invariant 0 <= offset <= shape.max_height + shape.gap
+    invariant 0 <= front_at <= at and every i in 0..front_at { not entries[i].notice.expires() }
+    invariant front_at == at or entries[front_at].notice.expires()
+
     if pins.size == shape.max_pinned { break }
     if entry.notice.expires() { continue }
     if front_at == at { front_at += 1 }
+    proof pins_through(entries, at)
+    prove front_beside(lasting(entries)[..pins.size + 1], entries) == entries.get(front_at)
     end = offset + entry.notice.height
     to_spare = if entries.get(front_at) is some(front) {
       shape.gap + front.notice.height
@@ -270,23 +347,43 @@ fn pin_lasting(entries: [Entry], shape: Shape) -> List<Slot> {
       0
     }
 
+    prove can_pin(pins.size + 1, entries, shape) == (end + to_spare <= shape.max_height)
     if end + to_spare > shape.max_height { break }
     pins.push(slot_at(offset, entry))
     offset = end + shape.gap
   }
 
+  proof no_more_fit(pins.size, lasting(entries).size, entries, shape)
   pins
 }
 
 // Chooses the other notices to show, and lays them end to end beyond the pins. A small one never
 // jumps ahead of one that doesn't fit.
 fn spread_out(pins: [Slot], entries: [Entry], shape: Shape) -> List<Slot> {
-  claim are_apart(result)
+  proved require entries.all_distinct(entry => entry.id)
+  proved require are_spread(pins, pins_of(entries, shape), shape)
+  proved require are_apart(pins) and far_end(pins) <= shape.max_height
+  claim is_fresh_fan(result, entries, shape)
+
+  spec pinned = pins_of(entries, shape)
+  spec outward = pinned + pile_beside(pinned, entries)
 
   var slots = copy pins
-  for entry in entries {
+  for at, entry in entries {
+    invariant slots.size == pins.size + pile_beside(pinned, entries[..at]).size
+    invariant slots.size <= min(outward.size, pins.size + shape.max_shown)
+    invariant every i, slot in slots {
+      is_whole(slot, outward[i]) and slot.offset == fan_offset(outward[..i], shape)
+    }
+
+    invariant every i in pins.size..slots.size { has_room(outward, pins.size, shape, i) }
+    invariant are_apart(slots) and Pixels.of(far_end(slots)) is not none
+
     if slots.size - pins.size == shape.max_shown { break }
+    prove pins.any(pin => pin.id == entry.id) == is_among(entry, pinned)
     if pins.any(pin => pin.id == entry.id) { continue }
+    proof is_next_in_pile(pinned, entries, at)
+    prove slots.size < outward.size and outward[slots.size] == entry
     if slots.last() is some(previous) {
       slots.push(slot_after(previous.end(), entry, shape) else break)
     } else {
@@ -294,6 +391,7 @@ fn spread_out(pins: [Slot], entries: [Entry], shape: Shape) -> List<Slot> {
     }
   }
 
+  proof fills_the_room(slots, entries, shape)
   slots
 }
 
@@ -356,6 +454,8 @@ fn piled_up(spread: [Slot], pinned: Size, peek: Pixels) -> List<Slot> {
   claim result.first_items(pinned + 1) == spread.first_items(pinned + 1)
   claim are_tucked(result, spread, pinned, peek)
   claim far_end(result) <= far_end(spread)
+    and every slot in result { slot.end() <= far_end(result) }
+  claim every i in pinned..result.size { result[pinned].offset <= result[i].offset }
   claim if spread.get(pinned) is some(front) {
     far_end(result) == front.end() + spread[pinned + 1..].sum(slot => min(peek, slot.height))
   }
@@ -364,7 +464,15 @@ fn piled_up(spread: [Slot], pinned: Size, peek: Pixels) -> List<Slot> {
   var slots = List<Slot>(), offset: Int = front.offset
   slots.reserve(spread.size)
   slots.extend(spread[..pinned + 1])
-  for slot in spread[pinned + 1..] {
+  for at, slot in spread[pinned + 1..] {
+    invariant slots.size == pinned + at + 1 and slots[..pinned + 1] == spread[..pinned + 1]
+    invariant are_tucked(slots, spread, pinned, peek)
+    invariant offset == slots[pinned + at].offset
+      and offset + front.height <= spread[pinned + at].end()
+    invariant offset
+      == front.offset + spread[pinned + 1..][..at].sum(each => min(peek, each.height))
+    invariant every i in pinned..slots.size { front.offset <= slots[i].offset <= offset }
+
     offset += min(peek, slot.height)
     slots.push(Slot { id: slot.id, offset, height: front.height, buttons: [] })
   }

@@ -21,11 +21,42 @@ spec fn Pile.has_to_start_again(self, entries: [Entry], shape: Shape, point: Poi
     and not has_place([], first.notice.height, shape, point)
 }
 
-// Whether the earlier pile's fan carries on as this one.
+// How far what's drawn extends, or the fan if that's open.
+spec fn Pile.extent(self) -> Int { @reach else reach_over(@slots, 0) }
+
+// Whether the pointer has come onto the earlier pile, which was closed.
+pub spec fn Pile.comes_onto(self, before: Pile) -> Bool {
+  before.reach is none
+    and is_within(@pointer, before.shape, before.extent())
+    and is_within(@pointer, @shape, before.extent())
+}
+
+// Whether a notice that's drawn whole is still live, and wouldn't be whole in that slot if the pile
+// were laid afresh.
+spec fn Pile.has_one_to_move(self, entries: [Entry], shape: Shape) -> Bool {
+  opaque
+  whole = shown_of(entries, shape).first_items(pins_of(entries, shape).size + 1)
+  any slot in @uncovered() {
+    entries.any(entry => entry.id == slot.id) and not any i in 0..whole.size {
+      is_whole(slot, whole[i]) and slot.offset == fan_offset(whole[..i], shape)
+    }
+  }
+}
+
+// Whether the earlier pile's fan carries on as this one, or the earlier pile is held as it was
+// drawn.
 pub spec fn Pile.holds_open(self, before: Pile, now: MonotonicTime, entries: [Entry]) -> Bool {
+  if @comes_onto(before) { return before.has_one_to_move(entries, @shape) }
   @stays_on(before, now)
     and @pointer is some(point)
     and not before.has_to_start_again(entries, @shape, point)
+}
+
+// Each live notice that was drawn whole still is, in the same box and with the same buttons.
+pub spec fn Pile.keeps_whole(self, before: Pile, entries: [Entry]) -> Bool {
+  every slot in before.uncovered() {
+    if entries.any(entry => entry.id == slot.id) { @uncovered().has(slot) }
+  }
 }
 
 // An empty fan's time runs from the call that emptied it.
@@ -52,55 +83,57 @@ spec fn fan_offset(ahead: [Entry], shape: Shape) -> Int {
   ahead.sum(entry => entry.notice.height + shape.gap)
 }
 
-// Whether the shape has room for the entry at that place in line. It always has for the first.
-spec fn has_room(entries: [Entry], shape: Shape, at: Int) -> Bool {
-  0 <= at < min(entries.size, shape.max_shown)
-    and (at == 0
-      or fan_offset(entries[..at], shape) + entries[at].notice.height <= shape.max_height)
-}
-
-// The slots are for the entries that come before the first one that there's no room for.
-spec fn are_chosen(slots: [Slot], entries: [Entry], shape: Shape) -> Bool {
-  not has_room(entries, shape, slots.size)
-    and every i, slot in slots { has_room(entries, shape, i) and slot.id == entries[i].id }
-}
-
 // Each slot shows all of its entry, a gap beyond the one before.
-spec fn are_spread(slots: [Slot], entries: [Entry], shape: Shape) -> Bool {
-  slots.size <= entries.size and every i, slot in slots {
-    slot.offset == fan_offset(entries[..i], shape)
-      and slot.height == entries[i].notice.height
-      and slot.buttons == entries[i].notice.buttons
+spec fn are_spread(slots: [Slot], shown: [Entry], shape: Shape) -> Bool {
+  slots.size == shown.size and every i, slot in slots {
+    is_whole(slot, shown[i]) and slot.offset == fan_offset(shown[..i], shape)
   }
 }
 
-// Each slot but the first shows a blank strip beyond the one before.
-spec fn are_piled(slots: [Slot], entries: [Entry], shape: Shape) -> Bool {
-  slots.size <= entries.size and every i in 1..slots.size {
-    slots[i].offset == slots[i - 1].offset + min(shape.peek, entries[i].notice.height)
-      and slots[i].height == entries[0].notice.height
+// The slots of a fan that has just opened, with all that laying a pile out needs to know of them.
+spec fn is_fresh_fan(slots: [Slot], entries: [Entry], shape: Shape) -> Bool {
+  pinned = pins_of(entries, shape).size
+  are_spread(slots, shown_of(entries, shape), shape)
+    and pinned <= slots.size
+    and are_pins_and_front(slots.first_items(pinned + 1), entries, shape)
+    and are_apart(slots)
+    and Pixels.of(reach_over(slots, 0)) is not none
+    and slots.all_distinct(slot => slot.id)
+    and slots.is_empty() == entries.is_empty()
+    and every slot in slots { entries.any(entry => entry.id == slot.id) }
+}
+
+// Each slot beyond the pile's front shows a blank strip beyond the one before.
+spec fn are_piled(slots: [Slot], shown: [Entry], pinned: Size, shape: Shape) -> Bool {
+  slots.size == shown.size and every i in pinned + 1..slots.size {
+    slots[i].id == shown[i].id
+      and slots[i].offset == slots[i - 1].offset + min(shape.peek, shown[i].notice.height)
+      and slots[i].height == shown[pinned].notice.height
       and slots[i].buttons.is_empty()
   }
 }
 
-// How far a closed pile of these entries extends.
-spec fn closed_reach(shown: [Entry], shape: Shape) -> Int {
-  front = shown.first() else return 0
-  front.notice.height + shown[1..].sum(entry => min(shape.peek, entry.notice.height))
+// How far the pins and a closed pile of these entries extend.
+spec fn closed_reach(shown: [Entry], pinned: Int, shape: Shape) -> Int {
+  last_whole = min(pinned, shown.size - 1)
+  if last_whole < 0 { return 0 }
+  fan_offset(shown[..last_whole], shape)
+    + shown[last_whole].notice.height
+    + shown[last_whole + 1..].sum(entry => min(shape.peek, entry.notice.height))
 }
 
 // How a pile that wasn't held open looks, whether it's closed or has just fanned out.
 pub spec fn Pile.is_laid_afresh(self, entries: [Entry]) -> Bool {
   opaque
-  are_chosen(@slots, entries, @shape)
-    and (@reach is not none)
-      == is_within(@pointer, @shape, closed_reach(entries[..@slots.size], @shape))
+  shown = shown_of(entries, @shape)
+  (@reach is not none)
+      == is_within(@pointer, @shape, closed_reach(shown, pins_of(entries, @shape).size, @shape))
     and if @reach is some(reach) {
-      are_spread(@slots, entries, @shape)
+      are_spread(@slots, shown, @shape)
         and @slots.last() is some(last)
         and reach == last.offset + last.height
     } else {
-      are_piled(@slots, entries, @shape)
+      are_piled(@slots, shown, @pinned, @shape)
     }
 }
 
@@ -118,16 +151,27 @@ spec fn are_tucked(slots: [Slot], spread: [Slot], pinned: Size, peek: Int) -> Bo
 // them.
 pub spec fn Pile.extends(self, before: Pile, entries: [Entry]) -> Bool {
   opaque
-  kept = before.slots.filter(slot => entries.any(entry => entry.id == slot.id))
-  before.reach is some(from)
-    and @reach is some(to)
+  kept = before.uncovered().filter(slot => entries.any(entry => entry.id == slot.id))
+  @reach is some(to)
     and @pointer is some(point)
-    and to == reach_over(@slots, from)
-    and only_adds(kept, @slots, entries)
-    and are_placed(kept, @slots, from, entries, @shape, point)
-    and nobody_jumps(kept, @slots, entries)
-    and nobody_crowds_in(kept, @slots, entries, @shape)
-    and nobody_is_left_out(@slots, entries, @shape, point)
+    and to == reach_over(@slots, before.extent())
+    and have_joined(kept, @slots, before.extent(), chosen_of(entries, @shape), @shape, point)
+}
+
+// Only those that would be shown if the fan were closed have joined it, and as many as could.
+spec fn have_joined(
+  kept: [Slot],
+  slots: [Slot],
+  reach: Int,
+  chosen: [Entry],
+  shape: Shape,
+  point: Point,
+) -> Bool {
+  opaque
+  only_adds(kept, slots, chosen)
+    and are_placed(kept, slots, reach, chosen, shape, point)
+    and nobody_jumps(kept, slots, chosen)
+    and nobody_is_left_out(slots, chosen, shape, point)
 }
 
 spec fn is_shown(slots: [Slot], entry: Entry) -> Bool { slots.any(slot => slot.id == entry.id) }
@@ -199,19 +243,10 @@ spec fn nobody_jumps(kept: [Slot], slots: [Slot], entries: [Entry]) -> Bool {
   }
 }
 
-// An entry has been let in only if a closed pile would have room for it too.
-spec fn nobody_crowds_in(kept: [Slot], slots: [Slot], entries: [Entry], shape: Shape) -> Bool {
-  every i, entry in entries {
-    if is_shown(slots, entry) and not is_shown(kept, entry) { has_room(entries, shape, i) }
-  }
-}
-
-// If a closed pile would show the first entry that's waiting, the fan has no place for it.
-spec fn nobody_is_left_out(slots: [Slot], entries: [Entry], shape: Shape, point: Point) -> Bool {
-  first = entries.find_where(entry => not is_shown(slots, entry)) else return true
-  if every i in 0..=first { has_room(entries, shape, i) } {
-    not has_place(slots, entries[first].notice.height, shape, point)
-  }
+// The fan has no place for the first of the chosen that's waiting.
+spec fn nobody_is_left_out(slots: [Slot], chosen: [Entry], shape: Shape, point: Point) -> Bool {
+  first = chosen.find_where(entry => not is_shown(slots, entry)) else return true
+  not has_place(slots, chosen[first].notice.height, shape, point)
 }
 
 spec fn has_place(slots: [Slot], height: Int, shape: Shape, point: Point) -> Bool {

@@ -1,0 +1,213 @@
+// The facts about pins that the proofs of the pile and of a Stack rest on.
+
+part of pile
+
+// A lasting entry follows those ahead of it among the lasting ones. If it's the last pin, the pins
+// are just the lasting entries up to it.
+proof fn pins_through(entries: [Entry], at: Int) {
+  require entries.all_distinct(entry => entry.id)
+  require 0 <= at < entries.size and not entries[at].notice.expires()
+
+  spec count = lasting(entries[..at]).size + 1
+
+  claim count <= lasting(entries).size
+  claim lasting(entries)[..count] == lasting(entries[..at]) + [entries[at]]
+  claim every i, entry in entries {
+    is_among(entry, lasting(entries)[..count]) == (i <= at and not entry.notice.expires())
+  }
+
+  prove entries == entries[..at + 1] + entries[at + 1..]
+  prove lasting(entries) == lasting(entries[..at + 1]) + lasting(entries[at + 1..])
+  prove lasting(entries[..at + 1]) == lasting(entries[..at]) + [entries[at]]
+  prove lasting(entries)[..count] == lasting(entries[..at + 1])
+}
+
+// Giving up the last pin leaves the same front, or makes that pin the front, so the rest still fit.
+proof fn one_pin_fewer_fits(count: Int, entries: [Entry], shape: Shape) {
+  require entries.all_distinct(entry => entry.id)
+  require count > 0 and can_pin(count + 1, entries, shape)
+  claim can_pin(count, entries, shape)
+
+  prove count < lasting(entries).size
+
+  fewer = lasting(entries)[..count]
+  more = lasting(entries)[..count + 1]
+  last = lasting(entries)[count]
+  prove more == fewer + [last]
+  prove entries.has(last)
+  prove fan_offset(more, shape) == fan_offset(fewer, shape) + last.notice.height + shape.gap
+  prove every entry in entries {
+    is_among(entry, more) == (is_among(entry, fewer) or entry == last)
+  }
+
+  prove front_beside(fewer, entries) == last
+    or front_beside(fewer, entries) == front_beside(more, entries)
+}
+
+// So stopping at the first that doesn't fit pins as many as can be.
+proof fn no_more_fit(count: Int, limit: Int, entries: [Entry], shape: Shape) {
+  require entries.all_distinct(entry => entry.id) and 0 <= count <= limit
+  require (count == 0 or can_pin(count, entries, shape)) and not can_pin(count + 1, entries, shape)
+  claim most_pins(limit, entries, shape) == count and not can_pin(limit + 1, entries, shape)
+  decreases limit
+
+  if limit > count {
+    no_more_fit(count, limit - 1, entries, shape)
+    if can_pin(limit + 1, entries, shape) { one_pin_fewer_fits(limit, entries, shape) }
+  }
+}
+
+// The pins are shown, and so is the pile's front, since they left room for it.
+proof fn front_is_shown(entries: [Entry], shape: Shape) {
+  spec pins = pins_of(entries, shape)
+  spec shown = shown_of(entries, shape)
+
+  claim pins.size <= shown.size and shown[..pins.size] == pins
+  claim shown.get(pins.size) == front_beside(pins, entries)
+
+  outward = pins + pile_beside(pins, entries)
+  prove pins.size == 0 or can_pin(pins.size, entries, shape)
+  prove pile_beside(pins, entries).first() == front_beside(pins, entries)
+  prove outward[..pins.size] == pins
+  prove outward.size == pins.size or has_room(outward, pins.size, shape, pins.size)
+}
+
+// Only live entries are shown, once each. The first in line always is, as a pin or as the front.
+proof fn shown_are_live(entries: [Entry], shape: Shape) {
+  require entries.all_distinct(entry => entry.id)
+
+  spec shown = shown_of(entries, shape)
+
+  claim shown.all_distinct(entry => entry.id) and every entry in shown { entries.has(entry) }
+  claim entries.is_empty() or is_among(entries[0], shown)
+
+  front_is_shown(entries, shape)
+  pins = pins_of(entries, shape)
+  outward = pins + pile_beside(pins, entries)
+  prove pins.all_distinct(entry => entry.id) and every pin in pins { entries.has(pin) }
+  prove outward.all_distinct(entry => entry.id)
+  prove every entry in outward { entries.has(entry) }
+  prove shown.size <= outward.size and shown == outward[..shown.size]
+}
+
+proof fn is_next_in_pile(pins: [Entry], entries: [Entry], at: Int) {
+  require 0 <= at < entries.size and not is_among(entries[at], pins)
+  claim pile_beside(pins, entries).get(pile_beside(pins, entries[..at]).size) == entries[at]
+
+  prove entries == entries[..at] + [entries[at]] + entries[at + 1..]
+  prove pile_beside(pins, entries)
+    == pile_beside(pins, entries[..at]) + [entries[at]] + pile_beside(pins, entries[at + 1..])
+}
+
+proof fn room_ends_at(outward: [Entry], pinned: Int, shape: Shape, from: Int, end: Int) {
+  require from <= end and not has_room(outward, pinned, shape, end)
+  require every i in from..end { has_room(outward, pinned, shape, i) }
+  claim end_of_room(outward, pinned, shape, from) == end
+  decreases end - from
+
+  if from < end { room_ends_at(outward, pinned, shape, from + 1, end) }
+}
+
+// Slots that are laid outward until there's no more room make a fresh fan.
+proof fn fills_the_room(slots: [Slot], entries: [Entry], shape: Shape) {
+  spec pins = pins_of(entries, shape)
+  spec outward = pins + pile_beside(pins, entries)
+
+  require entries.all_distinct(entry => entry.id) and pins.size <= slots.size <= outward.size
+  require every i, slot in slots {
+    is_whole(slot, outward[i]) and slot.offset == fan_offset(outward[..i], shape)
+  }
+
+  require every i in pins.size..slots.size { has_room(outward, pins.size, shape, i) }
+  require not has_room(outward, pins.size, shape, slots.size)
+  require are_apart(slots) and Pixels.of(reach_over(slots, 0)) is not none
+
+  claim is_fresh_fan(slots, entries, shape)
+
+  room_ends_at(outward, pins.size, shape, pins.size, slots.size)
+  prove shown_of(entries, shape) == outward[..slots.size]
+  prove are_spread(slots, shown_of(entries, shape), shape)
+  front_is_shown(entries, shape)
+  shown_are_live(entries, shape)
+}
+
+// A whole notice would move just if its slot isn't among a fresh fan's pins and front.
+proof fn moves_as_stated(pile: Pile, spread: [Slot], entries: [Entry], shape: Shape) {
+  require is_fresh_fan(spread, entries, shape)
+
+  spec whole = spread.first_items(pins_of(entries, shape).size + 1)
+
+  claim pile.has_one_to_move(entries, shape) == pile.uncovered()
+    .any(slot => not whole.has(slot) and entries.any(entry => entry.id == slot.id))
+  claim if are_pins_and_front(pile.uncovered(), entries, shape) { pile.uncovered() == whole }
+
+  prove are_spread(
+    whole,
+    shown_of(entries, shape).first_items(pins_of(entries, shape).size + 1),
+    shape,
+  )
+}
+
+proof fn chosen_are_spread(spread: [Slot], entries: [Entry], shape: Shape) {
+  require are_spread(spread, shown_of(entries, shape), shape)
+  claim chosen_of(entries, shape)
+    == entries.filter(entry => spread.any(slot => slot.id == entry.id))
+
+  shown = shown_of(entries, shape)
+  prove every i in 0..shown.size { shown[i].id == spread[i].id }
+  filter_same(
+    entries,
+    entry => spread.any(slot => slot.id == entry.id),
+    entry => is_among(entry, shown),
+  )
+}
+
+proof fn chosen_without_pins(entries: [Entry], shape: Shape) {
+  require entries.all_distinct(entry => entry.id) and pins_of(entries, shape).is_empty()
+
+  spec shown = shown_of(entries, shape)
+
+  claim shown.size <= entries.size and chosen_of(entries, shape) == entries[..shown.size]
+
+  prove pile_beside(pins_of(entries, shape), entries) == entries
+  prove shown.size <= entries.size and shown == entries[..shown.size]
+  prove entries == shown + entries[shown.size..]
+  prove shown.filter(entry => is_among(entry, shown)) == shown
+  prove entries[shown.size..].filter(entry => is_among(entry, shown)).is_empty()
+}
+
+// A countdown that runs down, and doesn't end, changes neither the pins nor the front.
+pub proof fn reading_moves_nothing(pile: Pile, entries: [Entry], at: Int, later: Entry) {
+  require 0 <= at < entries.size and pile.shows(entries)
+  require later.id == entries[at].id
+    and later.notice == entries[at].notice
+    and later.notice.expires()
+  claim pile.shows(entries.with_item_at(at, later))
+
+  after = entries.with_item_at(at, later)
+  prove lasting(after) == lasting(entries)
+  prove every count in 0..=lasting(entries).size {
+    can_pin(count, after, pile.shape) == can_pin(count, entries, pile.shape)
+  } by {
+    front_is_alike(lasting(entries)[..count], entries, at, later)
+  }
+
+  same_most_pins(lasting(entries).size, entries, after, pile.shape)
+  prove pins_of(after, pile.shape) == pins_of(entries, pile.shape)
+  front_is_alike(pins_of(entries, pile.shape), entries, at, later)
+}
+
+proof fn same_most_pins(limit: Int, a: [Entry], b: [Entry], shape: Shape) {
+  require every count in 0..=limit { can_pin(count, b, shape) == can_pin(count, a, shape) }
+  claim most_pins(limit, a, shape) == most_pins(limit, b, shape)
+}
+
+proof fn front_is_alike(pins: [Entry], entries: [Entry], at: Int, later: Entry) {
+  require 0 <= at < entries.size
+  require later.id == entries[at].id and later.notice == entries[at].notice
+
+  spec was = front_beside(pins, entries)
+  spec now = front_beside(pins, entries.with_item_at(at, later))
+
+  claim now?.id == was?.id and now?.notice == was?.notice
+}
