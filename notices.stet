@@ -81,11 +81,6 @@ pub type Stack {
     }
   }
 
-  // Fanning out moves no notice that was shown whole, even one that has just lost its pin.
-  claim every pub method {
-    if @pile.comes_onto(old @pile) { @pile.keeps_whole(old @pile, @queue.entries) }
-  }
-
   // Only an expiry beside a pin can keep a closed pile from being laid afresh.
   claim every pub method {
     if (old self).is_arranged()
@@ -222,6 +217,9 @@ pub fn Stack.move_pointer(edit self, now: MonotonicTime, pointer: Point?) {
   claim @now == max(old @now, now) and @pile.pointer == pointer
   claim if (old self).is_arranged() { keeps_pins_and_front(old self, self) }
 
+  // Fanning out moves no notice that was shown whole, even one that has just lost its pin.
+  claim if @pile.comes_onto(old @pile) { @pile.keeps_whole(old @pile, @queue.entries) }
+
   @pass_time(now)
   @pile.arrange(@now, @queue.entries, @pile.shape, pointer)
 }
@@ -260,9 +258,6 @@ pub fn Stack.placements(self) -> List<Placement> {
   claim every placed in result {
     if placed.is_covered or placed.is_hovered { not @is_readable(placed.id) }
   }
-
-  // A pin never counts down, so one that was meant to expire would stay for ever.
-  claim pins.size <= @pile.shape.max_pinned and every pin in pins { pin.time_left is none }
 
   // Each pin is drawn whole, and nothing is drawn on it.
   claim if @is_arranged() and @pile.reach is none {

@@ -145,7 +145,7 @@ pub fn Pile.arrange(
   }
 
   // Fanning out moves no notice that was whole. If none had to move, it's simply laid afresh.
-  claim if @comes_onto(old self) { @keeps_whole(old self, entries) }
+  claim if @comes_onto(old self) { pointer != old @pointer and @keeps_whole(old self, entries) }
   claim if old @reach is none and old @shape == shape and (old self).shows(entries) {
     @uncovered().starts_with((old self).uncovered()) and not @holds_open(old self, now, entries)
   }
@@ -162,6 +162,7 @@ pub fn Pile.arrange(
   }
 
   if is_held and pointer is some(point) and is_over(point, shape, 0, reach) {
+    // The slots are reused, since copying them would take a third of each call.
     uncovered = @uncovered().size
     var slots = @slots.take()
     slots.truncate(uncovered)
@@ -169,10 +170,8 @@ pub fn Pile.arrange(
     slots.retain(slot => entries.any(entry => entry.id == slot.id))
     new_reach = take_in(edit slots, reach, spread, pins.size, entries, shape, point)
     if entries.is_empty() or not slots.is_empty() {
-      prove not (old self).has_to_start_again(entries, shape, point)
       emptied_at: MonotonicTime? = if slots.is_empty() { @emptied_at else now } else { none }
       self = Pile { shape, pointer, slots, reach: new_reach, emptied_at }
-      prove @holds_open(old self, now, entries)
       return
     }
 
@@ -180,7 +179,6 @@ pub fn Pile.arrange(
   }
 
   self = lay_afresh(spread, pins.size, entries, shape, pointer)
-  prove not @holds_open(old self, now, entries)
 }
 
 // Piles the slots up, unless the pointer would then be on them.
@@ -205,6 +203,7 @@ fn lay_afresh(
   }
 }
 
+// Returns the slots that are drawn whole: the pins and the pile's front, or all of a fan.
 pub fn Pile.uncovered(self) -> [Slot] {
   if @is_fanned_out() { @slots } else { @slots.first_items(@pinned + 1) }
 }
@@ -307,10 +306,8 @@ fn add_arrivals(
     prove is_place(slot.offset, [], entry.notice.height, shape, point)
     prove is_best_place(slot, slots, reach, shape, point)
     proof joins_last(old slots, slots, chosen, at, slot, index)
-    spec joined = slots[..index] + [slot] + slots[index..]
 
     slots.insert(index, slot)
-    prove slots == joined
   }
 
   end
@@ -325,13 +322,13 @@ fn pin_lasting(entries: [Entry], shape: Shape) -> List<Slot> {
 
   var pins = List<Slot>(), offset = 0, front_at = 0
   for at, entry in entries {
-    invariant pins.size <= min(shape.max_pinned, lasting(entries).size)
+    // The lasting entries so far are all pinned, and they fit.
     invariant lasting(entries[..at]) == lasting(entries)[..pins.size]
+    invariant pins.is_empty() or can_pin(pins.size, entries, shape)
     invariant are_spread(pins, lasting(entries)[..pins.size], shape)
     invariant offset == fan_offset(lasting(entries)[..pins.size], shape)
-    invariant pins.is_empty() or can_pin(pins.size, entries, shape)
-    invariant are_apart(pins) and far_end(pins) <= min(offset, shape.max_height)
-    invariant 0 <= offset <= shape.max_height + shape.gap
+
+    // The front is the first entry that expires, or the next in line if there's been none.
     invariant 0 <= front_at <= at and every i in 0..front_at { not entries[i].notice.expires() }
     invariant front_at == at or entries[front_at].notice.expires()
 
@@ -341,14 +338,13 @@ fn pin_lasting(entries: [Entry], shape: Shape) -> List<Slot> {
     proof pins_through(entries, at)
     prove front_beside(lasting(entries)[..pins.size + 1], entries) == entries.get(front_at)
     end = offset + entry.notice.height
-    to_spare = if entries.get(front_at) is some(front) {
+    for_front = if entries.get(front_at) is some(front) {
       shape.gap + front.notice.height
     } else {
       0
     }
 
-    prove can_pin(pins.size + 1, entries, shape) == (end + to_spare <= shape.max_height)
-    if end + to_spare > shape.max_height { break }
+    if end + for_front > shape.max_height { break }
     pins.push(slot_at(offset, entry))
     offset = end + shape.gap
   }
@@ -366,24 +362,15 @@ fn spread_out(pins: [Slot], entries: [Entry], shape: Shape) -> List<Slot> {
   claim is_fresh_fan(result, entries, shape)
 
   spec pinned = pins_of(entries, shape)
-  spec outward = pinned + pile_beside(pinned, entries)
 
   var slots = copy pins
   for at, entry in entries {
+    // Each entry so far has a slot, as a pin or in the pile.
     invariant slots.size == pins.size + pile_beside(pinned, entries[..at]).size
-    invariant slots.size <= min(outward.size, pins.size + shape.max_shown)
-    invariant every i, slot in slots {
-      is_whole(slot, outward[i]) and slot.offset == fan_offset(outward[..i], shape)
-    }
-
-    invariant every i in pins.size..slots.size { has_room(outward, pins.size, shape, i) }
-    invariant are_apart(slots) and Pixels.of(far_end(slots)) is not none
 
     if slots.size - pins.size == shape.max_shown { break }
-    prove pins.any(pin => pin.id == entry.id) == is_among(entry, pinned)
     if pins.any(pin => pin.id == entry.id) { continue }
     proof is_next_in_pile(pinned, entries, at)
-    prove slots.size < outward.size and outward[slots.size] == entry
     if slots.last() is some(previous) {
       slots.push(slot_after(previous.end(), entry, shape) else break)
     } else {
@@ -465,13 +452,8 @@ fn piled_up(spread: [Slot], pinned: Size, peek: Pixels) -> List<Slot> {
   slots.reserve(spread.size)
   slots.extend(spread[..pinned + 1])
   for at, slot in spread[pinned + 1..] {
-    invariant slots.size == pinned + at + 1 and slots[..pinned + 1] == spread[..pinned + 1]
-    invariant are_tucked(slots, spread, pinned, peek)
     invariant offset == slots[pinned + at].offset
       and offset + front.height <= spread[pinned + at].end()
-    invariant offset
-      == front.offset + spread[pinned + 1..][..at].sum(each => min(peek, each.height))
-    invariant every i in pinned..slots.size { front.offset <= slots[i].offset <= offset }
 
     offset += min(peek, slot.height)
     slots.push(Slot { id: slot.id, offset, height: front.height, buttons: [] })

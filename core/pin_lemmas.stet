@@ -17,9 +17,6 @@ proof fn pins_through(entries: [Entry], at: Int) {
   }
 
   prove entries == entries[..at + 1] + entries[at + 1..]
-  prove lasting(entries) == lasting(entries[..at + 1]) + lasting(entries[at + 1..])
-  prove lasting(entries[..at + 1]) == lasting(entries[..at]) + [entries[at]]
-  prove lasting(entries)[..count] == lasting(entries[..at + 1])
 }
 
 // Giving up the last pin leaves the same front, or makes that pin the front, so the rest still fit.
@@ -28,20 +25,12 @@ proof fn one_pin_fewer_fits(count: Int, entries: [Entry], shape: Shape) {
   require count > 0 and can_pin(count + 1, entries, shape)
   claim can_pin(count, entries, shape)
 
-  prove count < lasting(entries).size
-
   fewer = lasting(entries)[..count]
   more = lasting(entries)[..count + 1]
   last = lasting(entries)[count]
-  prove more == fewer + [last]
-  prove entries.has(last)
-  prove fan_offset(more, shape) == fan_offset(fewer, shape) + last.notice.height + shape.gap
   prove every entry in entries {
     is_among(entry, more) == (is_among(entry, fewer) or entry == last)
   }
-
-  prove front_beside(fewer, entries) == last
-    or front_beside(fewer, entries) == front_beside(more, entries)
 }
 
 // So stopping at the first that doesn't fit pins as many as can be.
@@ -86,17 +75,11 @@ proof fn shown_are_live(entries: [Entry], shape: Shape) {
   outward = pins + pile_beside(pins, entries)
   prove pins.all_distinct(entry => entry.id) and every pin in pins { entries.has(pin) }
   prove outward.all_distinct(entry => entry.id)
-  prove every entry in outward { entries.has(entry) }
-  prove shown.size <= outward.size and shown == outward[..shown.size]
 }
 
 proof fn is_next_in_pile(pins: [Entry], entries: [Entry], at: Int) {
   require 0 <= at < entries.size and not is_among(entries[at], pins)
   claim pile_beside(pins, entries).get(pile_beside(pins, entries[..at]).size) == entries[at]
-
-  prove entries == entries[..at] + [entries[at]] + entries[at + 1..]
-  prove pile_beside(pins, entries)
-    == pile_beside(pins, entries[..at]) + [entries[at]] + pile_beside(pins, entries[at + 1..])
 }
 
 proof fn room_ends_at(outward: [Entry], pinned: Int, shape: Shape, from: Int, end: Int) {
@@ -155,11 +138,6 @@ proof fn chosen_are_spread(spread: [Slot], entries: [Entry], shape: Shape) {
 
   shown = shown_of(entries, shape)
   prove every i in 0..shown.size { shown[i].id == spread[i].id }
-  filter_same(
-    entries,
-    entry => spread.any(slot => slot.id == entry.id),
-    entry => is_among(entry, shown),
-  )
 }
 
 proof fn chosen_without_pins(entries: [Entry], shape: Shape) {
@@ -170,8 +148,6 @@ proof fn chosen_without_pins(entries: [Entry], shape: Shape) {
   claim shown.size <= entries.size and chosen_of(entries, shape) == entries[..shown.size]
 
   prove pile_beside(pins_of(entries, shape), entries) == entries
-  prove shown.size <= entries.size and shown == entries[..shown.size]
-  prove entries == shown + entries[shown.size..]
   prove shown.filter(entry => is_among(entry, shown)) == shown
   prove entries[shown.size..].filter(entry => is_among(entry, shown)).is_empty()
 }
@@ -185,21 +161,11 @@ pub proof fn reading_moves_nothing(pile: Pile, entries: [Entry], at: Int, later:
   claim pile.shows(entries.with_item_at(at, later))
 
   after = entries.with_item_at(at, later)
-  prove lasting(after) == lasting(entries)
   prove every count in 0..=lasting(entries).size {
     can_pin(count, after, pile.shape) == can_pin(count, entries, pile.shape)
   } by {
     front_is_alike(lasting(entries)[..count], entries, at, later)
   }
-
-  same_most_pins(lasting(entries).size, entries, after, pile.shape)
-  prove pins_of(after, pile.shape) == pins_of(entries, pile.shape)
-  front_is_alike(pins_of(entries, pile.shape), entries, at, later)
-}
-
-proof fn same_most_pins(limit: Int, a: [Entry], b: [Entry], shape: Shape) {
-  require every count in 0..=limit { can_pin(count, b, shape) == can_pin(count, a, shape) }
-  claim most_pins(limit, a, shape) == most_pins(limit, b, shape)
 }
 
 proof fn front_is_alike(pins: [Entry], entries: [Entry], at: Int, later: Entry) {

@@ -39,6 +39,10 @@ spec fn most_pins(limit: Int, entries: [Entry], shape: Shape) -> Int {
 
 pub spec fn pins_of(entries: [Entry], shape: Shape) -> [Entry] {
   opaque
+
+  // A pin never counts down, so one that was meant to expire would stay for ever.
+  claim result.size <= shape.max_pinned and every pin in result { not pin.notice.expires() }
+
   lasting(entries)[..most_pins(lasting(entries).size, entries, shape)]
 }
 
