@@ -1,7 +1,7 @@
 // Plays a short session and prints what a window would show. A real program passes
 // Clock.monotonic() and its window's events in place of the script in main, and calls `show` after
 // each, just as this does.
-import notices { Notice, Placement, Point, Stack }
+import notices { Notice, Placement, Point, Shape, Stack }
 
 fn uploading(progress: notices.Percent) -> Notice {
   Notice { text: "Uploading trip.mov", height: 64, buttons: ["Cancel"], progress }
@@ -86,5 +86,19 @@ fn main() {
   while stack.next_expiry() is some(due) {
     stack.advance(due)
     show(edit stack, "The timer fires.")
+  }
+
+  later = start + 2h
+  stack.set_shape(later, Shape { max_pinned: 2 })
+  offline = Notice { text: "Offline", height: 40, importance: :urgent, lifetime: :until_dismissed }
+  stack.post(later, uploading(40))
+  stack.post(later, offline)
+  stack.post(later, Notice { text: "Deleted cat.png", height: 40, buttons: ["Undo"] })
+  stack.post(later, saved)
+  show(edit stack, "With pinning on, two lasting notices stay in view beside the news.")
+
+  while stack.next_expiry() is some(due) {
+    stack.advance(due)
+    show(edit stack, "The news passes.")
   }
 }

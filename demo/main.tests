@@ -27,5 +27,19 @@ test "the demo tells its story" {
          0..64 | Uploaded trip.mov [Open], 5.26s left
     The timer fires.
       * Uploaded trip.mov expired
+    With pinning on, two lasting notices stay in view beside the news.
+         0..40 | Offline
+       48..112 | Uploading trip.mov 40% [Cancel]
+      120..160 | Deleted cat.png [Undo], 6.14s left
+      128..168 | (covered)
+    The news passes.
+      * Deleted cat.png expired
+         0..40 | Offline
+       48..112 | Uploading trip.mov 40% [Cancel]
+      120..160 | Saved notes.txt, 2.9s left
+    The news passes.
+      * Saved notes.txt expired
+         0..40 | Offline
+       48..112 | Uploading trip.mov 40% [Cancel]
     """
 }
