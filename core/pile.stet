@@ -194,13 +194,15 @@ fn lay_afresh(
   claim result.shows(entries) and result.is_laid_afresh(entries)
   claim result.uncovered().starts_with((old spread).first_items(pinned + 1))
 
-  piled = piled_up(spread, pinned, shape.peek)
-  prove far_end(piled) == closed_reach(shown_of(entries, shape), pinned, shape)
-  if is_over(pointer, shape, 0, far_end(piled)) {
-    Pile { shape, pointer, reach: far_end(spread), slots: spread }
-  } else {
-    Pile { shape, pointer, slots: piled, pinned }
+  piled_end = end_when_piled(spread, pinned, shape.peek)
+  prove piled_end == closed_reach(shown_of(entries, shape), pinned, shape)
+  if is_over(pointer, shape, 0, piled_end) {
+    return Pile { shape, pointer, reach: far_end(spread), slots: spread }
   }
+
+  var slots = spread
+  pile_up(edit slots, pinned, shape.peek)
+  Pile { shape, pointer, slots, pinned }
 }
 
 // Returns the slots that are drawn whole: the pins and the pile's front, or all of a fan.
@@ -435,29 +437,52 @@ fn slot_at(offset: Pixels, entry: Entry) -> Slot {
 // Tucks the slots that follow the pile's front behind it, cut to its height and without their
 // buttons. None sticks out by more than its own height, so that fanning out never makes the pile
 // shorter.
-fn piled_up(spread: [Slot], pinned: Size, peek: Pixels) -> List<Slot> {
+fn pile_up(edit slots: List<Slot>, pinned: Size, peek: Pixels) {
+  proved require are_apart(slots) and Pixels.of(far_end(slots)) is not none
+  claim slots.size == (old slots).size and are_tucked(slots, old slots, pinned, peek)
+  claim slots.first_items(pinned + 1) == (old slots).first_items(pinned + 1)
+  claim far_end(slots) <= far_end(old slots)
+    and every slot in slots { slot.end() <= far_end(slots) }
+  claim every i in pinned..slots.size { slots[pinned].offset <= slots[i].offset }
+  claim if (old slots).get(pinned) is some(front) {
+    far_end(slots) == front.end() + (old slots)[pinned + 1..].sum(slot => min(peek, slot.height))
+  }
+
+  height = slots.get(pinned)?.height else return
+  for at in pinned + 1..slots.size {
+    // Those so far are tucked, and reach no further than they did. The rest are as they were.
+    invariant slots.size == (old slots).size and are_tucked(slots[..at], old slots, pinned, peek)
+    invariant slots[at - 1].offset + height <= (old slots)[at - 1].end()
+    invariant every i, slot in slots { pinned < i < at or slot == (old slots)[i] }
+
+    invariant slots[at - 1].offset
+      == slots[pinned].offset + (old slots)[pinned + 1..at].sum(slot => min(peek, slot.height))
+    invariant every i in pinned..at {
+      slots[pinned].offset <= slots[i].offset <= slots[at - 1].offset
+    }
+
+    offset = slots[at - 1].offset + min(peek, slots[at].height)
+    slots[at] = Slot { id: slots[at].id, offset, height, buttons: [] }
+  }
+}
+
+// Returns how far the slots will extend once they're piled up.
+fn end_when_piled(spread: [Slot], pinned: Size, peek: Pixels) -> Int {
   proved require are_apart(spread) and Pixels.of(far_end(spread)) is not none
-  claim result.size == spread.size
-  claim result.first_items(pinned + 1) == spread.first_items(pinned + 1)
-  claim are_tucked(result, spread, pinned, peek)
-  claim far_end(result) <= far_end(spread)
-    and every slot in result { slot.end() <= far_end(result) }
-  claim every i in pinned..result.size { result[pinned].offset <= result[i].offset }
-  claim if spread.get(pinned) is some(front) {
-    far_end(result) == front.end() + spread[pinned + 1..].sum(slot => min(peek, slot.height))
-  }
+  claim result
+    == if spread.get(pinned) is some(front) {
+      front.end() + spread[pinned + 1..].sum(slot => min(peek, slot.height))
+    } else {
+      far_end(spread)
+    }
 
-  front = spread.get(pinned) else return spread
-  var slots = List<Slot>(), offset: Int = front.offset
-  slots.reserve(spread.size)
-  slots.extend(spread[..pinned + 1])
+  front = spread.get(pinned) else return far_end(spread)
+  var end = front.end()
   for at, slot in spread[pinned + 1..] {
-    invariant offset == slots[pinned + at].offset
-      and offset + front.height <= spread[pinned + at].end()
+    invariant 0 <= end <= spread[pinned + at].end()
 
-    offset += min(peek, slot.height)
-    slots.push(Slot { id: slot.id, offset, height: front.height, buttons: [] })
+    end += min(peek, slot.height)
   }
 
-  slots
+  end
 }
