@@ -207,6 +207,9 @@ fn lay_afresh(
 
 // Returns the slots that are drawn whole: the pins and the pile's front, or all of a fan.
 pub fn Pile.uncovered(self) -> [Slot] {
+  claim @slots.starts_with(result)
+  claim every i in 0..@slots.size { (i >= result.size) == (@reach is none and i > @pinned) }
+
   if @is_fanned_out() { @slots } else { @slots.first_items(@pinned + 1) }
 }
 
@@ -457,9 +460,6 @@ fn pile_up(edit slots: List<Slot>, pinned: Size, peek: Pixels) {
 
     invariant slots[at - 1].offset
       == slots[pinned].offset + (old slots)[pinned + 1..at].sum(slot => min(peek, slot.height))
-    invariant every i in pinned..at {
-      slots[pinned].offset <= slots[i].offset <= slots[at - 1].offset
-    }
 
     offset = slots[at - 1].offset + min(peek, slots[at].height)
     slots[at] = Slot { id: slots[at].id, offset, height, buttons: [] }
