@@ -1,8 +1,9 @@
 # notices
 A Stet package for the small boxes that announce a saved file or a failed upload, and go away by
-themselves. It chooses which to show, merges repeats under a count, updates progress in place, and
-runs a countdown only while its notice can be read. It draws nothing and reads no clock: you tell it
-what happened and when, and it tells you where each notice goes and why each one left.
+themselves. It chooses which to show, merges repeats under a count, updates progress in place, can pin
+lasting notices in view, and runs a countdown only while its notice can be read. It draws nothing and
+reads no clock: you tell it what happened and when, and it tells you where each notice goes and why each
+one left.
 
 Add it to your project with `stet add PATH/TO/THIS/FOLDER ui/notices`.
 
@@ -38,13 +39,13 @@ pending events before you advance, since time that has been counted isn't given 
 
 | Call | What it does |
 |-|-|
-| `Stack.new(shape, pace)` | Makes a stack. `Shape` has the pile's measurements and `Pace` the reading speed, and both have defaults. |
+| `Stack.new(shape, pace)` | Makes a stack. `Shape` has the pile's measurements and the most notices to pin, and `Pace` the reading speed. Both have defaults. |
 | `post(now, notice)` | Adds a notice, and returns its id. |
 | `update(now, id, notice)` | Replaces its contents. Returns false if it has ended, so that you can post the outcome instead. |
 | `dismiss(now, id)`, `act(now, id, label)` | End it, by closing it or by one of its buttons. |
 | `move_pointer(now, point)` | Says where the pointer is. Pass `none` when it leaves the window, or a finger lifts. |
 | `set_visible(now, is_visible)` | Says whether the user can see the window. |
-| `set_shape(now, shape)` | Changes the measurements, as when the window is resized. |
+| `set_shape(now, shape)` | Changes the measurements, as when the window is resized, or the most to pin. |
 | `advance(now)` | Says that only time has passed. |
 | `placements()` | Returns the notices to draw, nearest the edge first. Paint them in reverse. |
 | `take_endings()` | Returns who left and why: `:expired`, `:dismissed`, `:acted(label)` or `:merged(into)`. |
@@ -59,9 +60,28 @@ that it grows away from. If that edge is at `top`, draw a box at `top + offset`,
 go before those that don't. Notices that are alike in both ways are *equals*, and the oldest goes first.
 Up to three are shown, the front one covering the others, and the rest wait.
 
-**Time.** Only the front notice counts down. It gets 2 s, plus 60 ms a character, plus 3 s if it has
+**Time.** Only the pile's front counts down. It gets 2 s, plus 60 ms a character, plus 3 s if it has
 buttons, unless its `lifetime` is `:exactly(time)` or `:until_dismissed`. One that has `progress` has
 no countdown until an update takes that away.
+
+**Pins.** A *lasting* notice is one that doesn't expire: it has `progress`, or stays `:until_dismissed`.
+Set the shape's `max_pinned`, which is 0 by default, to keep up to that many in view while the news passes
+beside them.
+
+```stet
+var stack = Stack.new(Shape { max_pinned: 2 })
+stack.post(now, Notice { text: "Offline", height: 40, importance: :urgent, lifetime: :until_dismissed })
+stack.post(now, Notice { text: "Deleted a", height: 40, buttons: ["Undo"] })
+// "Offline" is pinned at 0. "Deleted a" is whole at 48, and counts down.
+```
+
+Lasting notices are pinned strictly in the order of the line, and lie whole from the edge outward, a `gap`
+apart. All the others make up the pile, which begins a `gap` beyond them. Pins don't count toward
+`max_shown` or as waiting, but they do take up height. Only as many are pinned as fit within `max_height`
+together with the pile's front, which may be none. Every call settles this afresh.
+
+Pinning has a limit: a lasting notice that gets no pin, for lack of pins or of height, is in the pile like
+any other. There it can still cover less important news, for as long as it lasts.
 
 **Repeats.** A notice with the same text, importance, buttons and lifetime as a live one is merged into
 it. Set `merging` to `:by_key(key)` to merge different texts, or to `:kept_apart` if each post needs
@@ -73,6 +93,10 @@ doesn't fit there, it takes the *place* nearest the edge: an offset at which it 
 and is at least `gap` clear of every shown notice and of the pointer, which counts as one pixel high.
 With no place it waits, and joins at the first call that gives it one, even a move of the pointer.
 
+Pins and pile open as one fan, when the pointer is anywhere from the edge to the far end of what's shown.
+A pin that's gained or lost in an open fan moves nothing until the fan is over, and gives no head start in
+joining it.
+
 **Double clicks.** A fan whose last notice ends stays open with its holes, so the next notice joins it
 clear of the pointer, and a second click hits nothing. If none joins, it's over after 500 ms, or as soon
 as the pointer leaves it, and the next notice starts a new pile at the edge. Meanwhile it counts as fanned
@@ -82,7 +106,8 @@ out, and needs no timer. A double click can still hit two notices in two ways:
 - A finger that lifts between two taps has left the fan, so the pile closes up before the second tap.
 
 A call can take time in proportion to the number of live notices, times the number that are shown. With
-three shown and 10,000 waiting, a post or an expiry takes 20 to 30 µs.
+three shown and 10,000 waiting, a post or an expiry takes 20 to 50 µs. With two pins from the back of that
+line, it takes about 20 µs more.
 
 ## What's proved
 These hold of the calls that you make, after any sequence of them, and for any `Shape` and `Pace`.
@@ -111,20 +136,32 @@ These hold of the calls that you make, after any sequence of them, and for any `
   had a whole turn, changes its importance, or starts or stops being one that expires. Then it lines up
   again, with a whole turn to come. A turn is the time that it had when it lined up, and only reading
   uses it up. No call changes the other notices' contents, counts or order.
-- While the pile is closed, no live notice is more important than the one in front.
+- While the pile is closed, no live notice but a pinned one is more important than the pile's front.
+
+**Pins**
+- The pins are the first lasting notices in line: the most, up to `max_pinned`, that fit together with the
+  notice that would then be the pile's front.
+- Unless the fan is open, each pin is drawn whole with its buttons, and nothing overlaps it.
+- Unless the fan is open, the first in line that isn't pinned is drawn whole, and counts down if it expires
+  and the window is visible.
+- Gaining or losing a pin ends nothing, and changes no notice's count, time left, turn or place in line.
 
 **Layout**
 - In an open fan, the notice under the pointer keeps its position, its height and its button labels until
   it ends or the pointer is no longer on it. So do the others, while the pointer is anywhere on the fan.
-- Moving the pointer onto the pile doesn't move the front notice, and notices in a fan never overlap.
-  The covered ones do move as it opens, even if the pointer is on one's strip.
-- The pile is fanned out whenever the pointer is on a notice, and never while it's outside the fan. A
-  closed pile opens only if the pointer is on it, and not where only its fan would reach.
-- A closed pile, or a fan that has just opened, shows the first notices in line, as many as the shape
-  has room for, spaced by your `peek` or `gap`.
-- An open fan takes in those that a closed pile would show, for as long as it has a place for them: at
-  its far end if they fit, and otherwise at the place nearest the edge. It grows just enough to cover
-  them. They join in the order of the line, and none gets in while one that's ahead of it has to wait.
+- Moving the pointer onto the pins or the pile moves no live notice that was drawn whole, and notices in a
+  fan never overlap. The covered ones do move as it opens, even if the pointer is on one's strip.
+- The pile is fanned out whenever the pointer is on a notice or a gap between two, and never while it's
+  outside the fan. A closed pile opens only if the pointer is on it, its pins or their gaps, and not where
+  only its fan would reach.
+- A closed pile, or a fan that has just opened, shows the pins and then the first of the others in line,
+  as many as the shape has room for, spaced by your `peek` or `gap`. There's one exception. If the front
+  expires in the call that brings the pointer, and that would move a pin, the fan opens around the pins as
+  they were drawn, and takes in the others as an open fan does.
+- An open fan takes in those that would be shown if it were closed, pinned or not, for as long as it has a
+  place for them: at its far end if they fit, and otherwise at the place nearest the edge. It grows just
+  enough to cover them. They join in the order of the line, and none gets in while one of them that's
+  ahead of it has to wait.
 - No notice joins an open fan under the pointer, and its joining moves no other.
 - A fan that shows nothing is over exactly when a call finds the pointer off it, 500 ms gone since the
   call that emptied it, or no place in it for the first in line.
