@@ -1,10 +1,10 @@
 # Notes
 
 ## Open questions about the spec
-- What should happen when the front expires in the very `move_pointer` that comes onto a closed pile, and
-  the next front is too tall for all the pins to stay? "Every call settles this afresh" would put it in
-  place of the pin that I'm aiming at, against rules 5 and 13. For now those rules win: the fan opens
-  around the pins as they were drawn, and the tall notice waits for a place, as in any open fan.
+- Should the notice under my pointer get its new buttons at once too? "A notice shows its latest buttons
+  whenever it fits its box" says so, but rule 4 says that it keeps the same buttons, or Cancel could turn
+  into Delete as I click. For now rule 4 wins, for that one notice. So if an upload fails while I'm pointing
+  at it, I have to move off it to get Retry, though a gap or another notice of the fan will do.
 
 ## Rules that must always hold
 1. Every notice that I post ends exactly once: as expired, dismissed, acted on or merged.
@@ -26,6 +26,8 @@
     pinned is shown whole, and counts down if it expires and the window is visible.
 13. Fanning out moves no notice that was shown whole, and gaining or losing a pin never moves the notice
     under my pointer.
+14. A change of buttons never moves or resizes a box in an open fan.
+15. A button is shown enabled only if its notice has that button now.
 
 ## Other rules
 - One call expires at most one notice. The next one's countdown starts at that call, however late it
@@ -55,8 +57,15 @@
 - A covered notice's strip doesn't count as the notice under the pointer. Pointing at one fans the pile
   out from the front notice, so the strip's notice moves.
 - Hovering pauses the whole pile, for as long as the pointer stays.
-- A notice's box and buttons wait while it's held in a fan, though its text and progress change at once.
-  A button that an update withdrew stays where it is, disabled.
+- In an open fan, a notice's box keeps its offset and height, even if the notice is now shorter. Its text
+  and progress change at once. So do its buttons, in the order given, if its latest height is no more than
+  the box's and it isn't under the pointer.
+- A notice that's taller than its box, or under the pointer, keeps the buttons that it last showed, with any
+  withdrawn ones disabled. It gets its latest at the first call that finds it neither, or when the fan is over.
+- Showing new buttons ends nothing, and changes no count, countdown, turn or place in line.
+- If the front expires just as the pointer arrives, the fan opens around the pins as they were drawn. A next
+  front that's too tall to fit beside them waits for a place, as in any open fan.
+- A new shape that widens the pile to a pointer resting beside it lays the pins out afresh, and then opens.
 - An open fan takes in any notice that would be shown if it were closed, even past `max_shown`, if it has
   a place for it. Otherwise that notice waits, however important it is, and so do those behind it in line.
   A pin gives no head start, and a notice that wouldn't be shown anyway holds up nobody.
