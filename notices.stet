@@ -32,8 +32,8 @@ pub type Ending = queue.Ending
 pub type Shape = pile.Shape
 pub type Point = pile.Point
 
-// A button is disabled if an update withdrew it while the pile was fanned out. It's kept so that
-// those beside it don't shift.
+// In an open fan, a notice keeps the buttons that it last showed while it's under the pointer or
+// taller than its box. One of those is disabled if an update has withdrawn it.
 pub data Button { label: Text, is_enabled: Bool }
 
 // A notice to draw. Its box is as wide as the pile, and starts `offset` from the pile's edge.

@@ -168,6 +168,7 @@ pub fn Pile.arrange(
     slots.truncate(uncovered)
     prove slots == (old self).uncovered()
     slots.retain(slot => entries.any(entry => entry.id == slot.id))
+    refresh_buttons(edit slots, entries, shape, point)
     new_reach = take_in(edit slots, reach, spread, pins.size, entries, shape, point)
     if entries.is_empty() or not slots.is_empty() {
       emptied_at: MonotonicTime? = if slots.is_empty() { @emptied_at else now } else { none }
@@ -224,6 +225,19 @@ fn is_over(pointer: Point?, shape: Shape, from: Int, to: Int) -> Bool {
 
 fn far_end(slots: [Slot]) -> Int {
   if slots.last() is some(slot) { slot.end() } else { 0 }
+}
+
+// Gives each slot of an open fan its notice's latest buttons, unless they'd be clipped, or the
+// pointer is on it. There a click that was meant for Cancel could land on Delete.
+fn refresh_buttons(edit slots: List<Slot>, entries: [Entry], shape: Shape, point: Point) {
+  for edit slot in slots {
+    if not is_over(point, shape, slot.offset, slot.end())
+        and entries.first_where(entry => entry.id == slot.id) is some(latest)
+        and latest.notice.height <= slot.height
+        and latest.notice.buttons != slot.buttons {
+      slot.buttons = latest.notice.buttons
+    }
+  }
 }
 
 // Lets the notices that a fresh fan would show join an open one, in the order of the line, and

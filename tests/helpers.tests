@@ -11,6 +11,12 @@ pub fn aim(y: Int) -> Point { Point { x: 300, y } }
 // A notice that expires after four seconds of reading.
 pub fn plain(text: Str) -> Notice { Notice { text, height: 40, lifetime: :exactly(4s) } }
 
+pub fn news(text: Str) -> Notice { Notice { text, height: 40 } }
+
+pub fn upload(text: Str) -> Notice {
+  Notice { text, height: 64, buttons: ["Cancel"], progress: 0 }
+}
+
 pub fn endings(edit stack: Stack) -> List<(Id, Reason)> {
   stack.take_endings().map(ending => (ending.id, ending.reason))
 }

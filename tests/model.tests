@@ -205,6 +205,14 @@ fn Model.lay_out(edit self) {
   if @fan_end is none and is_on_drawn and would_move { @fan_end = drawn_end }
 
   if @fan_end is some(end) and @is_pointing(0, end) and @time_empty < 500ms {
+    for card in @cards {
+      index = @frames.find_where(frame => frame.id == card.id) else continue
+      if @is_pointing(@frames[index].offset, @frames[index].end()) { continue }
+      if card.notice.height <= @frames[index].height {
+        @frames[index].buttons = card.notice.buttons
+      }
+    }
+
     var reach = end
     for card in @cards {
       arrival = fan.first_where(frame => frame.id == card.id) else continue

@@ -1,6 +1,6 @@
 // Lasting notices stay in view, and the news passes beside them.
-import notices { Id, Notice, Shape, Stack }
-import ./helpers { aim, at, endings, hovered, offsets }
+import notices { Button, Id, Notice, Shape, Stack }
+import ./helpers { aim, at, endings, hovered, news, offsets, upload }
 
 const two_pins = Shape { max_pinned: 2 }
 
@@ -9,12 +9,6 @@ const offline = Notice {
   height: 40,
   importance: :urgent,
   lifetime: :until_dismissed,
-}
-
-fn news(text: Str) -> Notice { Notice { text, height: 40 } }
-
-fn upload(text: Str) -> Notice {
-  Notice { text, height: 64, buttons: ["Cancel"], progress: 0 }
 }
 
 // The text and offset of each notice that's shown, in parentheses if it's covered.
@@ -169,6 +163,18 @@ test "a pin that's lost just as the pointer arrives stays under it" {
   expect layout(stack) == "Up a 0, Up b 72" and hovered(stack) == "Up b"
   stack.move_pointer(at(3s), none)
   expect layout(stack) == "Up a 0, Deleted 72"
+}
+
+test "pins that are held as the pointer arrives keep their buttons, and the tall notice waits" {
+  var stack = Stack.new(Shape { ..two_pins, max_height: 184 })
+  for notice in [upload("Up a"), upload("Up b")] { stack.post(at(0s), notice) }
+  saved = stack.post(at(0s), news("Saved"))
+  stack.post(at(0s), Notice { text: "Tall", height: 100 })
+  stack.move_pointer(at(2300ms), aim(100))
+  expect endings(edit stack) == [(saved, :expired)] and stack.is_fanned_out()
+  expect layout(stack) == "Up a 0, Up b 72" and hovered(stack) == "Up b"
+  cancel = Button { label: "Cancel", is_enabled: true }
+  expect stack.placements().all(placed => placed.buttons == [cancel]) and stack.waiting_count() == 1
 }
 
 test "a pile that widens to a resting pointer opens in its new shape" {
