@@ -167,8 +167,7 @@ pub fn Pile.arrange(
     var slots = @slots.take()
     slots.truncate(uncovered)
     prove slots == (old self).uncovered()
-    slots.retain(slot => entries.any(entry => entry.id == slot.id))
-    refresh_buttons(edit slots, entries, shape, point)
+    refresh(edit slots, entries, shape, point)
     new_reach = take_in(edit slots, reach, spread, pins.size, entries, shape, point)
     if entries.is_empty() or not slots.is_empty() {
       emptied_at: MonotonicTime? = if slots.is_empty() { @emptied_at else now } else { none }
@@ -227,17 +226,25 @@ fn far_end(slots: [Slot]) -> Int {
   if slots.last() is some(slot) { slot.end() } else { 0 }
 }
 
-// Gives each slot of an open fan its notice's latest buttons, unless they'd be clipped, or the
-// pointer is on it. There a click that was meant for Cancel could land on Delete.
-fn refresh_buttons(edit slots: List<Slot>, entries: [Entry], shape: Shape, point: Point) {
-  for edit slot in slots {
-    if not is_over(point, shape, slot.offset, slot.end())
-        and entries.first_where(entry => entry.id == slot.id) is some(latest)
-        and latest.notice.height <= slot.height
+// Drops an open fan's slots whose notices have ended. The others get their latest buttons, unless
+// those would be clipped, or the pointer is on the slot, where Cancel mustn't turn into Delete. One
+// pass does both, since searching a long line takes most of the time.
+fn refresh(edit slots: List<Slot>, entries: [Entry], shape: Shape, point: Point) {
+  var kept = 0
+  for at in 0..slots.size {
+    edit slot = slots[at]
+    latest = entries.first_where(entry => entry.id == slot.id) else continue
+    if latest.notice.height <= slot.height
+        and not is_over(point, shape, slot.offset, slot.end())
         and latest.notice.buttons != slot.buttons {
       slot.buttons = latest.notice.buttons
     }
+
+    slots.swap(kept, at)
+    kept += 1
   }
+
+  slots.truncate(kept)
 }
 
 // Lets the notices that a fresh fan would show join an open one, in the order of the line, and
