@@ -90,6 +90,9 @@ pub type Stack {
     }
   }
 
+  // New buttons never move or resize a box in an open fan, and nor does anything else.
+  claim every pub method { @pile.keeps_boxes(old @pile, @now, @queue.entries) }
+
   // The second click of a double click doesn't land on another notice.
   claim every pub method { @pile.spares_pointer(old @pile, @now, @queue.entries) }
   claim every pub method { @pile.dates_emptying(old @pile, @now) }
@@ -218,7 +221,9 @@ pub fn Stack.move_pointer(edit self, now: MonotonicTime, pointer: Point?) {
   claim if (old self).is_arranged() { keeps_pins_and_front(old self, self) }
 
   // Fanning out moves no notice that was shown whole, even one that has just lost its pin.
-  claim if @pile.comes_onto(old @pile) { @pile.keeps_whole(old @pile, @queue.entries) }
+  claim if (old self).is_arranged() and @pile.comes_onto(old @pile) {
+    @pile.keeps_whole(old @pile, @queue.entries)
+  }
 
   @pass_time(now)
   @pile.arrange(@now, @queue.entries, @pile.shape, pointer)
@@ -257,6 +262,16 @@ pub fn Stack.placements(self) -> List<Placement> {
   // Time never counts against a notice that's drawn as covered or hovered.
   claim every placed in result {
     if placed.is_covered or placed.is_hovered { not @is_readable(placed.id) }
+  }
+
+  // Nobody has to leave the fan to get the buttons of a notice that fits its box.
+  claim if @is_arranged() {
+    every placed in result {
+      if placed.notice.height <= placed.height and not placed.is_covered and not placed.is_hovered {
+        placed.buttons.map(button => button.label) == placed.notice.buttons
+          and placed.buttons.all(button => button.is_enabled)
+      }
+    }
   }
 
   // Each pin is drawn whole, and nothing is drawn on it.

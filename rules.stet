@@ -2,7 +2,9 @@
 
 part of notices
 
-spec fn Stack.is_arranged(self) -> Bool { @pile.shows(@queue.entries) }
+spec fn Stack.is_arranged(self) -> Bool {
+  @pile.shows(@queue.entries) and @pile.has_latest_buttons(@queue.entries)
+}
 
 // Whether the user can read a notice: it's the pile's front, in a visible window, and the pointer
 // isn't holding the pile open.

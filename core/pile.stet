@@ -131,21 +131,29 @@ pub fn Pile.arrange(
   proved require entries.all_distinct(entry => entry.id)
   claim @shape == shape and @pointer == pointer and @shows(entries)
   claim @spares_pointer(old self, now, entries) and @dates_emptying(old self, now)
+  claim @has_latest_buttons(entries) and @keeps_boxes(old self, now, entries)
   claim if @holds_open(old self, now, entries) {
     @extends(old self, entries)
   } else {
     @is_laid_afresh(entries)
   }
 
-  // While the pointer is on any notice of the fan, all of them stay as they are.
+  // While the pointer is on any notice of the fan, all of them stay as they are, but for new
+  // buttons.
   claim if old @reach is not none and (old @slots).any(slot => is_under(pointer, shape, slot)) {
     every slot in old @slots {
-      if entries.any(entry => entry.id == slot.id) { @slots.has(slot) }
+      if entries.any(entry => entry.id == slot.id) {
+        @slots.has(refreshed(slot, entries, shape, pointer))
+      }
     }
   }
 
   // Fanning out moves no notice that was whole. If none had to move, it's simply laid afresh.
-  claim if @comes_onto(old self) { pointer != old @pointer and @keeps_whole(old self, entries) }
+  claim if @comes_onto(old self) {
+    pointer != old @pointer
+      and if (old self).has_latest_buttons(entries) { @keeps_whole(old self, entries) }
+  }
+
   claim if old @reach is none and old @shape == shape and (old self).shows(entries) {
     @uncovered().starts_with((old self).uncovered()) and not @holds_open(old self, now, entries)
   }
@@ -167,6 +175,7 @@ pub fn Pile.arrange(
     var slots = @slots.take()
     slots.truncate(uncovered)
     prove slots == (old self).uncovered()
+    proof kept_stay_put(slots, entries, shape, point)
     refresh(edit slots, entries, shape, point)
     new_reach = take_in(edit slots, reach, spread, pins.size, entries, shape, point)
     if entries.is_empty() or not slots.is_empty() {
@@ -190,8 +199,10 @@ fn lay_afresh(
   pointer: Point?,
 ) -> Pile {
   proved require is_fresh_fan(spread, entries, shape) and pinned == pins_of(entries, shape).size
+  proved require entries.all_distinct(entry => entry.id)
   claim result.shape == shape and result.pointer == pointer and result.emptied_at is none
   claim result.shows(entries) and result.is_laid_afresh(entries)
+  claim result.has_latest_buttons(entries)
   claim result.uncovered().starts_with((old spread).first_items(pinned + 1))
 
   piled_end = end_when_piled(spread, pinned, shape.peek)
@@ -230,8 +241,15 @@ fn far_end(slots: [Slot]) -> Int {
 // those would be clipped, or the pointer is on the slot, where Cancel mustn't turn into Delete. One
 // pass does both, since searching a long line takes most of the time.
 fn refresh(edit slots: List<Slot>, entries: [Entry], shape: Shape, point: Point) {
+  claim slots == kept_of(old slots, entries, shape, point)
+
   var kept = 0
   for at in 0..slots.size {
+    // Those that are kept so far come first, and the slots still to come are as they were.
+    invariant slots.size == (old slots).size and 0 <= kept <= at
+    invariant slots[..kept] == kept_of((old slots)[..at], entries, shape, point)
+    invariant every i in at..slots.size { slots[i] == (old slots)[i] }
+
     edit slot = slots[at]
     latest = entries.first_where(entry => entry.id == slot.id) else continue
     if latest.notice.height <= slot.height

@@ -59,6 +59,34 @@ pub spec fn Pile.keeps_whole(self, before: Pile, entries: [Entry]) -> Bool {
   }
 }
 
+// Each notice that fits its box has its latest buttons, unless it's covered or under the pointer.
+pub spec fn Pile.has_latest_buttons(self, entries: [Entry]) -> Bool {
+  opaque
+  every slot in @uncovered() {
+    every entry in entries {
+      if entry.id == slot.id and entry.notice.height <= slot.height {
+        slot.buttons == entry.notice.buttons or is_under(@pointer, @shape, slot)
+      }
+    }
+  }
+}
+
+// While the pointer stays on a fan, no live notice's box moves or is resized. One that's taller
+// than its box keeps its buttons too.
+pub spec fn Pile.keeps_boxes(self, before: Pile, now: MonotonicTime, entries: [Entry]) -> Bool {
+  opaque
+  if @stays_on(before, now) {
+    every slot in before.slots {
+      if entries.first_where(entry => entry.id == slot.id) is some(latest) {
+        any later in @slots {
+          later == Slot { ..slot, buttons: later.buttons }
+            and if latest.notice.height > slot.height { later.buttons == slot.buttons }
+        }
+      }
+    }
+  }
+}
+
 // An empty fan's time runs from the call that emptied it.
 pub spec fn Pile.dates_emptying(self, before: Pile, now: MonotonicTime) -> Bool {
   if @emptied_at is some(time) {
@@ -147,13 +175,28 @@ spec fn are_tucked(slots: [Slot], spread: [Slot], pinned: Size, peek: Int) -> Bo
   }
 }
 
-// How a fan that was held open looks: its live notices are as they were, and any others have joined
-// them.
+// A slot of an open fan, with its notice's latest buttons if that fits and isn't under the pointer.
+spec fn refreshed(slot: Slot, entries: [Entry], shape: Shape, pointer: Point?) -> Slot {
+  latest = entries.first_where(entry => entry.id == slot.id) else return slot
+  if latest.notice.height > slot.height or is_under(pointer, shape, slot) { return slot }
+  Slot { ..slot, buttons: latest.notice.buttons }
+}
+
+// What's left of these slots in a fan that's held open, before any others join it.
+spec fn kept_of(slots: [Slot], entries: [Entry], shape: Shape, point: Point) -> [Slot] {
+  opaque
+  slots
+    .filter(slot => entries.any(entry => entry.id == slot.id))
+    .map(slot => refreshed(slot, entries, shape, point))
+}
+
+// How a fan that was held open looks: its live notices are as they were, but for new buttons, and
+// any others have joined them.
 pub spec fn Pile.extends(self, before: Pile, entries: [Entry]) -> Bool {
   opaque
-  kept = before.uncovered().filter(slot => entries.any(entry => entry.id == slot.id))
+  point = @pointer else return false
+  kept = kept_of(before.uncovered(), entries, @shape, point)
   @reach is some(to)
-    and @pointer is some(point)
     and to == reach_over(@slots, before.extent())
     and have_joined(kept, @slots, before.extent(), chosen_of(entries, @shape), @shape, point)
 }
@@ -264,6 +307,26 @@ spec fn is_place(offset: Int, slots: [Slot], height: Int, shape: Shape, point: P
 // Whether two boxes are at least a gap apart.
 spec fn is_clear(offset: Int, height: Int, other: Int, other_height: Int, shape: Shape) -> Bool {
   offset + height + shape.gap <= other or other + other_height + shape.gap <= offset
+}
+
+// Just the live slots are kept, each in its own box, so they're still apart and reach no further.
+proof fn kept_stay_put(slots: [Slot], entries: [Entry], shape: Shape, point: Point) {
+  require slots.all_distinct(slot => slot.id) and are_apart(slots)
+
+  spec kept = kept_of(slots, entries, shape, point)
+
+  claim kept.all_distinct(slot => slot.id) and are_apart(kept)
+  claim reach_over(kept, 0) <= reach_over(slots, 0)
+  claim every slot in slots {
+    if entries.any(entry => entry.id == slot.id) {
+      kept.has(refreshed(slot, entries, shape, point))
+    }
+  }
+
+  claim every later in kept {
+    entries.any(entry => entry.id == later.id)
+      and slots.any(slot => later == refreshed(slot, entries, shape, point))
+  }
 }
 
 // The entry at `at` finds all the slots so far, and its own is no concern of those ahead of it.

@@ -161,6 +161,11 @@ fn Watcher.check_layout(self) {
   expect shown.all(placed => placed.is_hovered == @is_under_pointer(placed))
   if @stack.is_fanned_out() {
     expect @pointer is not none and shown.all(placed => not placed.is_covered)
+    for placed in shown {
+      if placed.is_hovered or placed.notice.height > placed.height { continue }
+      expect placed.buttons.map(button => button.label) == placed.notice.buttons
+    }
+
     for i in 1..shown.size {
       expect shown[i - 1].offset + shown[i - 1].height <= shown[i].offset
     }
