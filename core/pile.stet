@@ -330,10 +330,12 @@ fn add_arrivals(
     invariant slots.all_distinct(slot => slot.id) and are_apart(slots)
     invariant end == reach_over(slots, reach)
 
-    // The entries so far are shown, and each that had no slot got its best place, off the pointer.
+    // The entries so far are shown, and each that had no slot got its best place.
     invariant only_adds(old slots, slots, chosen[..at])
     invariant every k in 0..at { is_shown(slots, chosen[k]) }
     invariant are_placed(old slots, slots, reach, chosen, shape, point)
+
+    // None of those is under the pointer.
     invariant every slot in slots { (old slots).has(slot) or not is_under(point, shape, slot) }
 
     // The first to join an empty fan is the first in line.
@@ -366,11 +368,13 @@ fn pin_lasting(entries: [Entry], shape: Shape) -> List<Slot> {
 
   var pins = List<Slot>(), offset = 0, front_at = 0
   for at, entry in entries {
-    // The lasting entries so far are all pinned, and they fit.
+    // The lasting entries so far are all pinned.
     invariant lasting(entries[..at]) == lasting(entries)[..pins.size]
-    invariant pins.is_empty() or can_pin(pins.size, entries, shape)
     invariant are_spread(pins, lasting(entries)[..pins.size], shape)
     invariant offset == fan_offset(lasting(entries)[..pins.size], shape)
+
+    // They fit beside the pile's front.
+    invariant pins.is_empty() or can_pin(pins.size, entries, shape)
 
     // The front is the first entry that expires, or the next in line if there's been none.
     invariant 0 <= front_at <= at and every i in 0..front_at { not entries[i].notice.expires() }
