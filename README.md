@@ -97,6 +97,14 @@ Pins and pile open as one fan, when the pointer is anywhere from the edge to the
 A pin that's gained or lost in an open fan moves nothing until the fan is over, and gives no head start in
 joining it.
 
+**New buttons.** In an open fan, a notice shows its latest buttons as promptly as its text, in the order
+given. Its box keeps its offset and height, even if the notice is now shorter. There are two limits. Under
+either, the notice keeps the buttons that it last showed, with any withdrawn ones disabled:
+- A notice that's taller than its box would have its new buttons clipped. They wait until it fits again, or
+  the fan is over.
+- The notice under the pointer never changes its buttons, so that Cancel can't turn into Delete just before
+  a click. They wait until the pointer is off its box. A gap or another notice of the fan will do.
+
 **Double clicks.** A fan whose last notice ends stays open with its holes, so the next notice joins it
 clear of the pointer, and a second click hits nothing. If none joins, it's over after 500 ms, or as soon
 as the pointer leaves it, and the next notice starts a new pile at the edge. Meanwhile it counts as fanned
@@ -148,7 +156,12 @@ These hold of the calls that you make, after any sequence of them, and for any `
 
 **Layout**
 - In an open fan, the notice under the pointer keeps its position, its height and its button labels until
-  it ends or the pointer is no longer on it. So do the others, while the pointer is anywhere on the fan.
+  it ends or the pointer is no longer on it. The others keep their position and height while the pointer is
+  anywhere on the fan, whatever happens to their buttons.
+- Each of those others has its latest buttons, in order and all enabled, if it fits its box. One that's
+  taller keeps the labels that it last showed.
+- A button is enabled exactly when its notice has that button now. Showing new buttons ends nothing, and
+  changes no notice's count, time left, turn or place in line.
 - Moving the pointer onto the pins or the pile moves no live notice that was drawn whole, and notices in a
   fan never overlap. The covered ones do move as it opens, even if the pointer is on one's strip.
 - The pile is fanned out whenever the pointer is on a notice or a gap between two, and never while it's
