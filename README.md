@@ -111,7 +111,8 @@ as the pointer leaves it, and the next notice starts a new pile at the edge. Mea
 out, and needs no timer. A double click can still hit two notices in two ways:
 - If the fan shows nothing, and has no place for the first in line, the pile starts again at the edge,
   even under the pointer.
-- A finger that lifts between two taps has left the fan, so the pile closes up before the second tap.
+- A finger that lifts between two taps has left the fan, so the pile closes up before the second tap. The
+  same goes for a mouse that slips off the fan.
 
 A call can take time in proportion to the number of live notices, times the number that are shown. With
 three shown and 10,000 waiting, a post or an expiry takes 20 to 50 µs. With two pins from the back of that
@@ -119,6 +120,12 @@ line, it takes about 20 µs more.
 
 ## What's proved
 These hold of the calls that you make, after any sequence of them, and for any `Shape` and `Pace`.
+A notice is *live* until it ends, and *the line* is the live notices in the order given above. One is *drawn
+whole* if it's uncovered, at its full height and with its buttons.
+
+Two things are up to you. Give a stack only its own ids, since another stack's can name the wrong notice. And
+report events in order: a late one counts as happening at the latest time given so far, so a hover or a
+hiding that's reported late doesn't get its time back.
 
 **Endings**
 - Every posted notice is either still live or has exactly one ending, which is handed over once.
@@ -129,21 +136,21 @@ These hold of the calls that you make, after any sequence of them, and for any `
 - A notice gets the time that its `lifetime` and your pace call for.
 - A countdown goes down by exactly the time that its notice was at the front of a closed pile in a
   visible window. So time spent waiting, covered, hovered or hidden never counts. Only a repeat or an
-  update of that same notice starts it afresh. An event that's reported after a later one counts as
-  happening at that later time.
+  update of that same notice starts it afresh.
 - A notice expires at the first call by which its time is used up, and never sooner.
-- `next_expiry` is the first time at which a call would expire a notice, and is none exactly when no
-  call would: if no countdown is running, or it outlasts the clock.
+- `next_expiry` is the first time at which a call would expire a notice. It's none exactly when no
+  countdown is running, or the one that is outlasts the clock.
 
 **Repeats, updates and order**
-- A post is merged exactly when it repeats a live notice. That one takes its contents, and its count
-  goes up by one.
+- A post is merged exactly when it repeats a live notice. The live one takes its contents, and counts
+  one more. The post itself ends at once, so from then on use the id in `:merged(into)`.
 - `update` returns whether the notice is still live, and if so replaces its contents and keeps its count.
   Its countdown starts again if anything but its height has changed.
-- A new notice lines up behind its equals. One that's repeated or updated keeps its place, unless it has
-  had a whole turn, changes its importance, or starts or stops being one that expires. Then it lines up
-  again, with a whole turn to come. A turn is the time that it had when it lined up, and only reading
-  uses it up. No call changes the other notices' contents, counts or order.
+- A new notice lines up behind its equals. The time that it has then is its *turn*, which only reading uses up.
+- A repeat or an update keeps a notice's place in line, unless it restarts the countdown after the turn is
+  used up, changes the importance, or changes whether the notice expires. Then it lines up again, with a
+  new turn.
+- No call changes the other notices' contents, counts or order.
 - While the pile is closed, no live notice but a pinned one is more important than the pile's front.
 
 **Pins**
@@ -152,16 +159,17 @@ These hold of the calls that you make, after any sequence of them, and for any `
 - Unless the fan is open, each pin is drawn whole with its buttons, and nothing overlaps it.
 - Unless the fan is open, the first in line that isn't pinned is drawn whole, and counts down if it expires
   and the window is visible.
-- Gaining or losing a pin ends nothing, and changes no notice's count, time left, turn or place in line.
 
 **Layout**
+- Gaining or losing a pin, or showing new buttons, ends nothing, and changes no notice's count, time left,
+  turn or place in line. An update that brings them about does what any update does, so one that changes
+  the buttons starts the countdown again.
 - In an open fan, the notice under the pointer keeps its position, its height and its button labels until
   it ends or the pointer is no longer on it. The others keep their position and height while the pointer is
   anywhere on the fan, whatever happens to their buttons.
 - Each of those others has its latest buttons, in order and all enabled, if it fits its box. One that's
   taller keeps the labels that it last showed.
-- A button is enabled exactly when its notice has that button now. Showing new buttons ends nothing, and
-  changes no notice's count, time left, turn or place in line.
+- A button is enabled exactly when its notice has that button now.
 - Moving the pointer onto the pins or the pile moves no live notice that was drawn whole, and notices in a
   fan never overlap. The covered ones do move as it opens, even if the pointer is on one's strip.
 - The pile is fanned out whenever the pointer is on a notice or a gap between two, and never while it's
@@ -171,20 +179,22 @@ These hold of the calls that you make, after any sequence of them, and for any `
   as many as the shape has room for, spaced by your `peek` or `gap`. There's one exception. If the front
   expires in the call that brings the pointer, and that would move a pin, the fan opens around the pins as
   they were drawn, and takes in the others as an open fan does.
-- An open fan takes in those that would be shown if it were closed, pinned or not, for as long as it has a
-  place for them: at its far end if they fit, and otherwise at the place nearest the edge. It grows just
-  enough to cover them. They join in the order of the line, and none gets in while one of them that's
-  ahead of it has to wait.
-- No notice joins an open fan under the pointer, and its joining moves no other.
+- An open fan takes in the notices that would be shown if it were closed, pinned or not, in the order of the
+  line. Each goes at the far end if it fits there, and otherwise at the place nearest the edge. If one has no
+  place, it waits, however urgent it is, and so do those behind it. The fan grows just enough to cover those
+  that join.
+- No notice joins an open fan under the pointer, and its joining moves no other. Once a fan is over, though,
+  a new pile can open under the pointer in that very call.
 - A fan that shows nothing is over exactly when a call finds the pointer off it, 500 ms gone since the
   call that emptied it, or no place in it for the first in line.
-- While any notice is live, at least one is shown.
+- While any notice is live, at least one is shown, even if it's taller than `max_height`.
 - Each placement is of a different live notice, and has its contents, count and time left, and the right
   covered, hovered and enabled flags. `waiting_count` is the number of the others.
 
 **Panics.** No index or sum in the package's own code can fail, and neither of its two explicit panics
 can be reached. The exceptions are the counts of posts and of repeats, which are checked at run time and
-would panic past 2^56.
+would panic past 2^56. Your own code panics if it puts a value out of range in a `Notice`, `Shape` or `Pace`,
+such as a height of 0 or a progress of 101.
 
 The proofs assume the claims of Stet's standard library and of its `unicode` package.
 
