@@ -52,3 +52,55 @@ The shape is the default unless one is given.
     though its buttons may be off the window. An open fan stays 586 high when `max_height` drops to 200.
 11. **A long first lifetime buys a long turn.** Post one that lasts an hour, and update it each second to a short
     text with the default lifetime. It still covered its equal after 50 minutes.
+
+## 2027-01-08, at 75c5655, a second review: no bug found
+
+### What I tried
+I looked where the review above didn't. All of it ran in a clone, or in projects that added the package.
+- Every sequence of up to six out of 21 steps that begins with a post, in four tiny shapes: 86 million states.
+  In each I painted the rows as README.md says for a bottom edge, and checked what's covered and hovered, and
+  rules 4 and 15. I also made calls twice, hid the window for an hour, and drained the stack for rule 1.
+- 10,000 sessions, each played by a caller with one timer and by one that advances on every frame. They differed
+  only in that an empty fan counts as open until the next call, which is documented.
+- The tests as JavaScript and as Wasm, `stet release`, `stet prove deps` without the saved proofs, and a caller
+  that says `must only panic explicitly`. All pass.
+- A small web page with the real clock and one timer, in the simulated browser. With no Chromium here, I tried
+  no real pointer, and saw nothing on a screen.
+- What an app might do: freeze, sit hidden all day, report a job under one key, or run on a touch screen.
+
+### More gaps for the owner to decide
+I saw each of these. The likeliest to matter come first, and the shape is the default unless one is given.
+
+12. **A closed pile can put a new button under a resting pointer, though rule 9 reads as if it can't.** Post
+    "Saved", 40 high, and rest the pointer just past it, at y 50. Post an urgent "Disk full [Delete]", 64 high.
+    It's under the pointer, with Delete enabled, so a click that was meant for the app can land on it. Both
+    notices are still there an hour later. News that arrives beside a pin does the same. Rule 9 in NOTES.md says
+    "Only a pile that starts again can put a new notice under my pointer", which is true only of an open fan.
+    I didn't count it as a bug, since rules 7 and 12 leave the notice nowhere else to go.
+13. **After a freeze, notices can expire that were never on the screen.** Post five different notices with Undo,
+    and let the app freeze for 30 s while the mouse moves elsewhere. Report the queued moves with their own times,
+    one every 16 ms, and then advance, as README.md says to. All five have expired. With the advance alone, only
+    the first has. So "one call expires at most one notice" is no protection here.
+14. **A key doesn't make one notice of a job or a status.** Post an upload at each progress from 0 to 100, all
+    `:by_key("u")`, and then "Uploaded" with that key. An hour later 101 notices are live, and the front says 0%.
+    Likewise an urgent, lasting "Offline" still covers a normal "Back online" with its key an hour later. The
+    caller has to use `update`. README.md's "Repeats" doesn't say that progress never merges; only NOTES.md does.
+15. **A pinned upload can vanish just as it fails.** With two pins, post two uploads, and "A", "B" and "C". Update
+    the first upload to "Upload failed [Retry]", normal and with the default lifetime. It's no longer shown, and
+    waits behind all three. The pinning ticket asks for this, but it looks as if the upload succeeded.
+16. **An Undo that has been paused can come back for just a blink.** Post "Deleted a [Undo]", 64 high, and reach
+    it at 5,770 ms. Slip one pixel off it for one frame, and it has expired. If the window is hidden at that
+    moment instead, it's shown for 10 ms an hour later. Nothing gives a least time to find it again.
+17. **A backlog holds up fresh news, and no call lists or clears it.** Post 500 different notices to a hidden
+    window, show it, and post "Deleted a [Undo]". The Undo comes to the front 24 minutes later. A "Clear all"
+    has to keep the ids itself, or dismiss what's shown until nothing is. A flood of 100,000 posts takes 23 s.
+18. **Taps can't reach a covered notice's button.** Post two uploads, and touch the second's strip, at y 68. The
+    fan opens, and closes as the finger lifts, so a tap at y 100, where its Cancel was, hits nothing.
+19. **A failure that needs a row for Retry gets no button in an open fan.** Update an upload that's 40 high, with
+    no buttons, to "Failed [Retry]", 64 high, while pointing at another notice. It shows none, so there isn't
+    even a disabled button to hint at it. The ticket accepts this limit, but it may be the usual case.
+20. **An update keeps a count that's no longer true.** Post a lasting "Syncing" for each of three jobs, and update
+    the first to "Sync failed". It says "Sync failed ×3", and the other two jobs have no notice.
+21. **A pointer that's remembered through a hiding can stop every countdown.** Point at "Saved", hide the window,
+    and show it again, with no report that the pointer has left. An hour later it's still hovered. NOTES.md has
+    this rule, but README.md doesn't tell callers to report the pointer when the window comes back.
