@@ -1,6 +1,6 @@
 // In an open fan, new buttons show as promptly as new text.
 import notices { Id, Notice, Shape, Stack }
-import ./helpers { aim, at, endings, news, upload }
+import ./helpers { aim, at, endings, faces, news, upload }
 
 const failed = Notice {
   text: "Failed",
@@ -8,20 +8,6 @@ const failed = Notice {
   importance: :urgent,
   buttons: ["Retry"],
   lifetime: :until_dismissed,
-}
-
-// The text, box and buttons of each notice that's shown. A disabled button is in parentheses.
-fn faces(stack: Stack) -> Text {
-  stack.placements()
-    .map(placed => {
-      var face = "{placed.notice.text} {placed.offset}..{placed.offset + placed.height}"
-      for button in placed.buttons {
-        face += if button.is_enabled { " [{button.label}]" } else { " ({button.label})" }
-      }
-
-      face
-    })
-    .join(", ")
 }
 
 // Pins two uploads and points at y. Returns the stack and the first upload's id.

@@ -13,6 +13,8 @@ pub fn plain(text: Str) -> Notice { Notice { text, height: 40, lifetime: :exactl
 
 pub fn news(text: Str) -> Notice { Notice { text, height: 40 } }
 
+pub fn lasting(text: Str) -> Notice { Notice { text, height: 40, lifetime: :until_dismissed } }
+
 pub fn upload(text: Str) -> Notice {
   Notice { text, height: 64, buttons: ["Cancel"], progress: 0 }
 }
@@ -34,4 +36,23 @@ pub fn offsets(stack: Stack) -> List<(Text, Int)> {
 // The text of the notice that's under the pointer.
 pub fn hovered(stack: Stack) -> Text? {
   stack.placements().first_where(placed => placed.is_hovered)?.notice.text
+}
+
+// The text, box and buttons of each notice that's shown. A disabled button is in parentheses.
+pub fn faces(stack: Stack) -> Text {
+  stack.placements()
+    .map(placed => {
+      var face = "{placed.notice.text} {placed.offset}..{placed.offset + placed.height}"
+      for button in placed.buttons {
+        face += if button.is_enabled { " [{button.label}]" } else { " ({button.label})" }
+      }
+
+      face
+    })
+    .join(", ")
+}
+
+// The id, text and count of each notice that's shown.
+pub fn tallies(stack: Stack) -> List<(Id, Text, Int)> {
+  stack.placements().map(placed => (placed.id, placed.notice.text, Int(placed.count)))
 }

@@ -1,0 +1,59 @@
+// A key makes one notice of a job, whatever its posts say.
+import notices { Id, Notice, Reason, Stack }
+import ./helpers { aim, at, endings, faces, lasting, news, offsets, tallies, upload }
+
+fn keyed(key: Str, notice: Notice) -> Notice { Notice { ..notice, merging: :by_key(key) } }
+
+test "a job's progress and its outcome are one notice under a key, and several without" {
+  var stack = Stack.new()
+  var ids = List<Id>()
+  for progress in 0..=100 {
+    ids.push(stack.post(at(0s), keyed("u", Notice { ..news("Up"), progress })))
+  }
+
+  expect tallies(stack) == [(ids[0], "Up", 1)] and stack.waiting_count() == 0
+  expect stack.placements()[0].notice.progress == 100
+  expect endings(edit stack) == ids[1..].map(id => (id, Reason.merged(ids[0])))
+
+  stack.post(at(0s), keyed("u", news("Uploaded")))
+  expect tallies(stack) == [(ids[0], "Uploaded", 1)] and stack.next_expiry() == at(2480ms)
+
+  for _ in 0..2 { stack.post(at(0s), Notice { ..news("Up"), progress: 0 }) }
+  expect stack.placements().size == 3 and stack.waiting_count() == 0
+}
+
+test "a new status replaces the old one with its key, and lines up by its own importance" {
+  var stack = Stack.new()
+  offline = keyed("net", Notice { ..lasting("Offline"), importance: :urgent })
+  first = stack.post(at(0s), offline)
+  stack.post(at(0s), offline)
+  expect tallies(stack) == [(first, "Offline", 2)]
+
+  other = stack.post(at(0s), news("A"))
+  stack.post(at(0s), keyed("net", news("Back online")))
+  expect tallies(stack) == [(other, "A", 1), (first, "Back online", 1)]
+  expect offsets(stack) == [("A", 0), ("Back online", 8)] and stack.next_expiry() == at(2060ms)
+  expect stack.placements()[1].is_covered and stack.placements()[1].time_left == 2660ms
+}
+
+test "a notice that's replaced under the pointer keeps its button labels" {
+  var stack = Stack.new()
+  stack.post(at(0s), keyed("u", upload("Up")))
+  stack.move_pointer(at(0s), aim(30))
+  stack.post(at(0s), keyed("u", Notice { text: "Failed", height: 64, buttons: ["Retry"] }))
+  expect faces(stack) == "Failed 0..64 (Cancel)"
+  stack.move_pointer(at(0s), none)
+  expect faces(stack) == "Failed 0..64 [Retry]" and stack.next_expiry() == at(5660ms)
+}
+
+test "if an update has left two with a key, a post goes to the first, though it repeats the other" {
+  var stack = Stack.new()
+  behind = stack.post(at(0s), keyed("net", lasting("Offline")))
+  ahead = stack.post(at(0s), news("Slow"))
+  expect stack.update(at(0s), ahead, keyed("net", news("Slow")))
+  expect tallies(stack) == [(ahead, "Slow", 1), (behind, "Offline", 1)]
+
+  id = stack.post(at(0s), keyed("net", lasting("Still offline")))
+  expect endings(edit stack) == [(id, :merged(ahead))]
+  expect tallies(stack) == [(behind, "Offline", 1), (ahead, "Still offline", 1)]
+}
