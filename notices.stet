@@ -132,6 +132,11 @@ pub fn Stack.post(edit self, now: MonotonicTime, take posted: Notice) -> ignorab
   claim Int(result) == old @queue.posts and @queue.posts == old @queue.posts + 1
   claim if (old self).is_arranged() { only_posts(old self, self, result, old posted) }
 
+  // A job has one notice: a post never adds a second with the same key.
+  claim every key: Text {
+    @queue.count_with_key(key) <= max((old @queue).count_with_key(key), 1)
+  }
+
   // The only countdown that starts is this notice's, or that of the one that it was merged into.
   claim if (old self).is_arranged() {
     every entry in @queue.entries {

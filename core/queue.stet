@@ -74,6 +74,10 @@ pub spec fn Queue.has_expired(self, id: Id) -> Bool {
   @endings.any(ending => ending.id == id and ending.reason == :expired)
 }
 
+pub spec fn Queue.count_with_key(self, key: Text) -> Int {
+  @entries.count(entry => entry.notice.merging == :by_key(key))
+}
+
 // No entry has an ending, and the front one isn't in line a second time.
 pub proof fn entries_are_live(queue: Queue) {
   claim every entry in queue.entries { not queue.has_expired(entry.id) }

@@ -25,7 +25,8 @@ pub fn Step.duration(self) -> Duration { delays[@delay % delays.size] }
 pub fn notice_from(number: u16) -> Notice {
   var rng = random.new(number)
   lifetimes: List<Lifetime> = [:exactly(2s), :reading_time, :reading_time, :until_dismissed]
-  mergings: List<Merging> = [:by_text, :by_text, :by_key("k"), :kept_apart]
+  key = if number % 4 == 0 { "j" } else { "k" }
+  mergings: List<Merging> = [:by_text, :by_text, :by_key(key), :kept_apart]
   Notice {
     text: ["a", "bb"][rng.below(2)],
     height: [3, 40, 40, 70][rng.below(4)],

@@ -36,8 +36,8 @@ fn is_lasting(notice: Notice) -> Bool {
 // The lowest class goes first.
 fn class_of(notice: Notice) -> (Int, Bool) { (-Int(notice.importance), is_lasting(notice)) }
 
-// Notices merge if they have the same one of these.
-fn merge_key(notice: Notice) -> Notice? {
+// Notices are repeats if they have the same one of these.
+fn gist(notice: Notice) -> Notice? {
   if notice.progress is not none { return none }
 
   match notice.merging {
@@ -46,6 +46,8 @@ fn merge_key(notice: Notice) -> Notice? {
     :kept_apart => none
   }
 }
+
+fn have_same_gist(a: Notice, b: Notice) -> Bool { gist(a) is not none and gist(a) == gist(b) }
 
 type Model {
   shape: Shape,
@@ -146,9 +148,15 @@ fn Model.renew(edit self, index: Int, notice: Notice) {
 fn Model.post(edit self, notice: Notice) -> Id {
   id = Id(@posts)
   @posts += 1
-  if merge_key(notice) is some(key)
-      and @cards.find_where(card => merge_key(card.notice) == key) is some(index) {
+  target = if notice.merging is :by_key(key) {
+    @cards.find_where(card => card.notice.merging is :by_key(other) and other == key)
+  } else {
+    @cards.find_where(card => have_same_gist(notice, card.notice))
+  }
+
+  if target is some(index) {
     @endings.push(Ending { id, notice, reason: :merged(@cards[index].id) })
+    if not have_same_gist(notice, @cards[index].notice) { @cards[index].count = 0 }
     @cards[index].count += 1
     @renew(index, notice)
   } else {

@@ -70,22 +70,27 @@ fn is_repeat(a: Notice, b: Notice) -> Bool {
     and b == Notice { ..a, text, height: b.height }
 }
 
+fn should_merge(a: Notice, b: Notice) -> Bool {
+  is_repeat(a, b) or (a.merging is :by_key(_) and a.merging == b.merging)
+}
+
 fn Watcher.post(edit self, now: MonotonicTime, notice: Notice) {
   id = @stack.post(now, notice)
   expect not @posted.has(id)
   @posted.push(id)
-  if not @live.any(live => is_repeat(notice, live.notice)) {
+  if not @live.any(live => should_merge(notice, live.notice)) {
     @live.push(Live { id, notice })
     return
   }
 
-  // Updates can leave several alike, and the repeat may go to any of them.
+  // Updates can leave several alike, and the post may go to any of them.
   var preview = copy @stack
   reported = endings(edit preview)
-  :merged(into) = reported[reported.size - 1].1 else panic("a repeat wasn't merged")
+  :merged(into) = reported[reported.size - 1].1 else panic("it wasn't merged")
   edit first = @live.first_where(live => live.id == into) else panic("merged into nothing")
-  expect is_repeat(notice, first.notice)
-  first = Live { id: into, notice, count: first.count + 1 }
+  expect should_merge(notice, first.notice)
+  count = if is_repeat(notice, first.notice) { first.count + 1 } else { 1 }
+  first = Live { id: into, notice, count }
   @due.push((id, :merged(into)))
 }
 
