@@ -12,7 +12,8 @@
 3. A notice expires only when it has been readable for all of its time.
 4. The notice under my pointer stays put, with the same buttons, whatever arrives, leaves or changes.
 5. Fanning out doesn't move the button that I was aiming at, and leaves no notice on top of another.
-6. A repeat is counted on the notice that it repeats, and nothing else is ever merged.
+6. A post is merged only into a notice that it repeats or that has its key, and only a repeat adds to
+   the count.
 7. Unless I'm holding the fan open, a less important notice is never in front of a more important one
    in the pile. Pinned notices aren't part of the pile.
 8. A notice that would be shown if the fan were closed, pinned or not, never waits while the open fan has
@@ -28,6 +29,7 @@
     under my pointer.
 14. A change of buttons never moves or resizes a box in an open fan.
 15. A button is shown enabled only if its notice has that button now.
+16. Posting never adds a second live notice with the same key.
 
 ## Other rules
 - One call expires at most one notice. The next one's countdown starts at that call, however late it
@@ -35,7 +37,7 @@
 - A time that's earlier than one already given counts as no time passing. So time isn't given back for
   a hover or a hiding that's reported late.
 - Time passes before a call's event does, so a button that's pressed after the expiry does nothing.
-- A repeat or an update starts the countdown again, unless the update changes nothing but the height.
+- A merge or an update starts the countdown again, unless the update changes nothing but the height.
 - Among equals the oldest is in front.
 - A notice has had a whole turn once it has been read for all the time that it had when it lined up,
   whatever it has said since. If its countdown starts again then, it goes behind its equals, so that it
@@ -47,8 +49,8 @@
 - Gaining or losing a pin ends nothing, and changes no notice's count, time left, turn or place in line.
 - A small lasting notice is never pinned ahead of one that doesn't fit.
 - A notice that doesn't expire gets no turn ahead of an equally important one that does.
-- Progress notices never merge, and an update never causes a merge. If updates have left several
-  notices alike, a repeat is counted on the first in line.
+- An update never causes a merge. If updates have left several notices alike, or with one key, a post is
+  merged into the first in line. With a key, that's so even if it repeats only a later one.
 - Only as many notices are shown as would fit in `max_height` when fanned out, pins included. One that's
   taller than that is shown alone, with no pins, and a small one never jumps ahead of one in the pile
   that doesn't fit.

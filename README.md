@@ -62,7 +62,7 @@ Up to three are shown, the front one covering the others, and the rest wait.
 
 **Time.** Only the pile's front counts down. It gets 2 s, plus 60 ms a character, plus 3 s if it has
 buttons, unless its `lifetime` is `:exactly(time)` or `:until_dismissed`. One that has `progress` has
-no countdown until an update takes that away.
+no countdown until an update, or a post with its key, takes that away.
 
 **Pins.** A *lasting* notice is one that doesn't expire: it has `progress`, or stays `:until_dismissed`.
 Set the shape's `max_pinned`, which is 0 by default, to keep up to that many in view while the news passes
@@ -83,9 +83,14 @@ together with the pile's front, which may be none. Every call settles this afres
 Pinning has a limit: a lasting notice that gets no pin, for lack of pins or of height, is in the pile like
 any other. There it can still cover less important news, for as long as it lasts.
 
-**Repeats.** A notice with the same text, importance, buttons and lifetime as a live one is merged into
-it. Set `merging` to `:by_key(key)` to merge different texts, or to `:kept_apart` if each post needs
+**Repeats.** A notice with the same text, importance, buttons, lifetime and `merging` as a live one is merged
+into it, and adds to its count. Progress is never a repeat. Set `merging` to `:kept_apart` if each post needs
 its own button, as an Undo may.
+
+**Keys.** Set `merging` to `:by_key(key)` to make one notice of a job or a status. Such a post is merged into
+the first in line with that key, whatever else differs, and gives it its contents. If only the text or the
+height differs, and there's no progress, it's a repeat. Otherwise it *replaces* the notice, whose count
+becomes 1. An update never merges, so it can leave two notices with one key.
 
 **The fan.** With the pointer on the pile, it fans out and all countdowns stop. Until the pointer
 leaves, nothing in it moves: a notice that ends leaves a hole, and a new one goes at the far end. If it
@@ -135,19 +140,21 @@ hiding that's reported late doesn't get its time back.
 **Time**
 - A notice gets the time that its `lifetime` and your pace call for.
 - A countdown goes down by exactly the time that its notice was at the front of a closed pile in a
-  visible window. So time spent waiting, covered, hovered or hidden never counts. Only a repeat or an
+  visible window. So time spent waiting, covered, hovered or hidden never counts. Only a merge into or an
   update of that same notice starts it afresh.
 - A notice expires at the first call by which its time is used up, and never sooner.
 - `next_expiry` is the first time at which a call would expire a notice. It's none exactly when no
   countdown is running, or the one that is outlasts the clock.
 
 **Repeats, updates and order**
-- A post is merged exactly when it repeats a live notice. The live one takes its contents, and counts
-  one more. The post itself ends at once, so from then on use the id in `:merged(into)`.
+- A post is merged exactly when it repeats a live notice or has its key. The first such in line takes its
+  contents, and counts one more for a repeat, or else just one. The post itself ends at once, so from then on
+  use the id in `:merged(into)`.
+- Posting never adds a second live notice with the same key.
 - `update` returns whether the notice is still live, and if so replaces its contents and keeps its count.
   Its countdown starts again if anything but its height has changed.
 - A new notice lines up behind its equals. The time that it has then is its *turn*, which only reading uses up.
-- A repeat or an update keeps a notice's place in line, unless it restarts the countdown after the turn is
+- A merge or an update keeps a notice's place in line, unless it restarts the countdown after the turn is
   used up, changes the importance, or changes whether the notice expires. Then it lines up again, with a
   new turn.
 - No call changes the other notices' contents, counts or order.

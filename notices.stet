@@ -126,7 +126,8 @@ pub fn Stack.new(shape: Shape = Shape {}, pace: Pace = Pace {}) -> Stack {
 }
 
 // Adds a notice. Its id will be in exactly one ending. If it repeats one that's shown or waiting,
-// it ends at once as merged, and that one's count goes up and its countdown starts again.
+// or has its key, it ends at once as merged. That one takes its contents, and its countdown starts
+// again. A repeat adds to its count, and any other post replaces it, with a count of 1.
 pub fn Stack.post(edit self, now: MonotonicTime, take posted: Notice) -> ignorable Id {
   claim @now == max(old @now, now)
   claim Int(result) == old @queue.posts and @queue.posts == old @queue.posts + 1
@@ -364,6 +365,10 @@ fn Stack.being_read(self) -> Id? {
 fn Stack.pass_time(edit self, now: MonotonicTime) {
   claim identical(self, Stack { ..old self, queue: @queue, now: max(old @now, now) })
   claim @queue.continues(old @queue) and @queue.posts == old @queue.posts
+  claim every key: Text {
+    @queue.count_with_key(key) <= (old @queue).count_with_key(key)
+  }
+
   claim if (old self).is_arranged() { only_passes_time(old self, self) }
   claim if (old self).is_arranged() {
     expires_only_when_read(old self, self)

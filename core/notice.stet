@@ -14,7 +14,7 @@ pub type Importance = low | normal | urgent
 // How long a notice has to be readable before it expires.
 pub type Lifetime = reading_time | exactly(Delay) | until_dismissed
 
-// What makes a notice a repeat of another. With a key, the newer text replaces the older.
+// Which live notice a post is merged into: one that it repeats, any with the same key, or none.
 pub type Merging = by_text | by_key(Text) | kept_apart
 
 pub data Notice {
@@ -25,7 +25,7 @@ pub data Notice {
   // The labels of its action buttons.
   buttons: List<Text> = [],
   lifetime: Lifetime = :reading_time,
-  // A notice that shows progress has no countdown, even at 100, until an update takes this away.
+  // A notice that shows progress has no countdown, even at 100, until this is taken away.
   progress: Percent? = none,
   merging: Merging = :by_text,
 }
@@ -40,10 +40,17 @@ pub data Pace {
   to_act: Duration where it >= 0s = 3s,
 }
 
-// A merge mustn't cost the user a button, a warning or time to read, so those have to match too.
-// Two notices that show progress are two jobs, whatever they say.
+// A key names one job, so it's all that has to match.
+pub fn Notice.merges_into(self, other: Notice) -> Bool {
+  claim result == (@repeats(other) or (@merging is :by_key(key) and other.merging == :by_key(key)))
+
+  if @merging is :by_key(_) { @merging == other.merging } else { @repeats(other) }
+}
+
+// A repeat mustn't cost the user a button, a warning or time to read, so those have to match too.
+// Progress is never a repeat: it's a later stage of one job, or without a key, another job.
 pub fn Notice.repeats(self, other: Notice) -> Bool {
-  // All that a merge can replace is the height, and with a key, the text.
+  // All that a repeat can change is the height, and with a key, the text.
   spec text = if @merging is :by_key(_) { other.text } else { @text }
 
   claim result

@@ -100,12 +100,19 @@ pub fn Queue.new(pace: Pace = Pace {}) -> Queue { Queue { pace } }
 pub fn Queue.post(edit self, take notice: Notice) -> Id {
   claim Int(result) == old @posts and @posts == old @posts + 1
   claim @has_just_posted(old @entries, old @endings, result, old notice)
+  claim every key: Text {
+    @count_with_key(key) <= max((old self).count_with_key(key), 1)
+  }
 
-  // A repeat is merged into one that it repeats, whose count goes up, and nothing else is merged.
-  claim if (old @entries).first_where(entry => (old notice).repeats(entry.notice)) is some(first) {
+  // The notice that a post is merged into counts one more if it's a repeat, and otherwise just one.
+  claim if (old @entries).first_where(entry => (old notice).merges_into(entry.notice))
+      is some(first) {
     @endings
         == old @endings + [Ending { id: result, notice: old notice, reason: :merged(first.id) }]
-      and @entries.any(entry => entry.id == first.id and entry.count == first.count + 1)
+      and @entries.any(
+        entry => entry.id == first.id
+          and entry.count == if (old notice).repeats(first.notice) { first.count + 1 } else { 1 }
+      )
   } else {
     @endings == old @endings and @entries.any(entry => entry.id == result and entry.count == 1)
   }
@@ -113,9 +120,10 @@ pub fn Queue.post(edit self, take notice: Notice) -> Id {
   id = Id(@posts)
   prove @entries.count(entry => entry.id == id) == 0
   @posts += 1
-  if @entries.find_where(entry => notice.repeats(entry.notice)) is some(at) {
+  if @entries.find_where(entry => notice.merges_into(entry.notice)) is some(at) {
     @endings.push(Ending { id, notice, reason: :merged(@entries[at].id) })
-    @entries[at].count += 1
+    edit entry = @entries[at]
+    if notice.repeats(entry.notice) { entry.count += 1 } else { entry.count = 1 }
     @renew(at, notice)
   } else {
     time_left = notice.duration(@pace)

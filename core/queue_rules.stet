@@ -16,8 +16,8 @@ pub spec fn Queue.has_just_ended(
     and @endings == ended + [Ending { id, notice: live[at].notice, reason }]
 }
 
-// A repeat is counted on the first live entry that it repeats, and ends as merged into that one.
-// Any other notice joins the line, and nothing ends.
+// A post ends as merged into the first live entry that it repeats or that has its key. A repeat is
+// counted there, and any other replaces it. With no such entry it joins the line, and nothing ends.
 pub spec fn Queue.has_just_posted(
   self,
   live: [Entry],
@@ -26,8 +26,9 @@ pub spec fn Queue.has_just_posted(
   notice: Notice,
 ) -> Bool {
   opaque
-  if live.find_where(entry => notice.repeats(entry.notice)) is some(at) {
-    @has_just_renewed(live, at, notice, live[at].count + 1)
+  if live.find_where(entry => notice.merges_into(entry.notice)) is some(at) {
+    count = if notice.repeats(live[at].notice) { live[at].count + 1 } else { 1 }
+    @has_just_renewed(live, at, notice, count)
       and @endings == ended + [Ending { id, notice, reason: :merged(live[at].id) }]
   } else {
     @has_just_lined_up(live, id, notice, 1) and @endings == ended

@@ -42,7 +42,7 @@ test "a notice that differs in what it says, offers or asks for isn't a repeat" 
   expect each(not merges(saved, different), not merges(different, saved))
 }
 
-test "progress notices, and those that are kept apart, never merge" {
+test "progress notices with no key, and those that are kept apart, never merge" {
   twin = each(Notice { ..plain("a"), progress: 5 }, Notice { ..plain("a"), merging: :kept_apart })
   expect not merges(twin, twin)
 }
