@@ -97,6 +97,9 @@ pub type Stack {
   claim every pub method { @pile.spares_pointer(old @pile, @now, @queue.entries) }
   claim every pub method { @pile.dates_emptying(old @pile, @now) }
 
+  // Nor does a click that was meant for the app, however a notice comes under the pointer.
+  claim every pub method { offers_no_stray_click(old self, self) }
+
   // Only a post or an update can start a countdown afresh.
   claim every pub method except [post, update, take_endings] {
     if (old self).is_arranged() {

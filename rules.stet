@@ -104,6 +104,10 @@ spec fn only_updates(before: Stack, after: Stack, id: Id, updated: Notice) -> Bo
     and after.queue.endings == before.endings_at(after.now)
 }
 
+spec fn Stack.is_pointing_at(self, id: Id) -> Bool {
+  @pile.slots.any(slot => slot.id == id and is_under(@pile.pointer, @pile.shape, slot))
+}
+
 // The notice under the pointer keeps its box and its buttons, unless it has itself ended.
 spec fn holds_aim(before: Stack, after: Stack) -> Bool {
   every slot in before.pile.slots {
@@ -111,6 +115,17 @@ spec fn holds_aim(before: Stack, after: Stack) -> Bool {
         and is_under(after.pile.pointer, after.pile.shape, slot)
         and after.queue.entries.any(entry => entry.id == slot.id) {
       after.pile.slots.has(slot)
+    }
+  }
+}
+
+// If the pointer hasn't moved, and is on a notice with an enabled button, it was on it already.
+spec fn offers_no_stray_click(before: Stack, after: Stack) -> Bool {
+  if after.pile.pointer == before.pile.pointer {
+    every placed in after.placements() {
+      if placed.is_hovered and placed.buttons.any(button => button.is_enabled) {
+        before.is_pointing_at(placed.id)
+      }
     }
   }
 }

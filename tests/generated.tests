@@ -9,6 +9,7 @@ pub type Action =
   | dismiss(u8)
   | act(u8)
   | point_at(u8)
+  | point_again
   | leave
   | set_visible(Bool)
   | resize(u8)
@@ -71,6 +72,7 @@ pub fn busy_session(seed: u64) -> List<Step> {
       15 => :leave
       16 => :set_visible(number >= 64)
       17 => :resize(number)
+      18 => :point_again
       else => :advance
     }
 
@@ -90,6 +92,7 @@ pub fn clicking_session(seed: u64) -> List<Step> {
       14..=16 => :point_at(number / 4)
       17 => :resize(number)
       18 => :set_visible(number >= 64)
+      19 if number < 128 => :point_again
       else => :advance
     }
 

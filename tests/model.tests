@@ -17,6 +17,9 @@ data Card {
   count: Int = 1,
   read_since_renewal: Duration = 0s,
   read_on_ticket: Duration = 0s,
+  was_hovered: Bool = false,
+  // Whether it has come under the pointer since that last moved.
+  has_crept_in: Bool = false,
 }
 
 data Frame { id: Id, offset: Int, height: Int, buttons: List<Text>, is_covered: Bool = false }
@@ -252,6 +255,16 @@ fn Model.lay_out(edit self) {
   @frames = if is_open { fan } else { pile }
 }
 
+fn Model.watch_pointer(edit self, has_moved: Bool) {
+  hovered = @frames.filter(frame => @is_pointing(frame.offset, frame.end()))
+  for edit card in @cards {
+    is_hovered = hovered.any(frame => frame.id == card.id)
+    if is_hovered and not card.was_hovered { card.has_crept_in = true }
+    if has_moved { card.has_crept_in = false }
+    card.was_hovered = is_hovered
+  }
+}
+
 fn Model.placement(self, frame: Frame) -> Placement {
   card = @cards.first_where(card => card.id == frame.id) else panic("only cards have frames")
   Placement {
@@ -264,7 +277,7 @@ fn Model.placement(self, frame: Frame) -> Placement {
     is_hovered: @is_pointing(frame.offset, frame.end()),
     buttons: frame.buttons.map(label => Button {
       label,
-      is_enabled: card.notice.buttons.has(label),
+      is_enabled: card.notice.buttons.has(label) and not card.has_crept_in,
     }),
     time_left: @time_left(card),
   }
@@ -285,6 +298,7 @@ fn Model.pick(self, number: u8) -> Id {
 
 fn play(edit stack: Stack, edit model: Model, step: Step) {
   now = at(model.now + step.duration())
+  pointer = model.pointer
   model.wait(step.duration())
   match step.action {
     :post(number) => expect stack.post(now, notice_from(number)) == model.post(notice_from(number))
@@ -304,6 +318,7 @@ fn play(edit stack: Stack, edit model: Model, step: Step) {
       model.pointer = point_from(number)
       stack.move_pointer(now, model.pointer)
     }
+    :point_again => stack.move_pointer(now, pointer)
     :leave => {
       model.pointer = none
       stack.move_pointer(now, none)
@@ -320,6 +335,7 @@ fn play(edit stack: Stack, edit model: Model, step: Step) {
   }
 
   model.lay_out()
+  model.watch_pointer(model.pointer != pointer)
 }
 
 const paces = [

@@ -37,6 +37,8 @@ type Watcher {
   reach: Int = 0,
   // The time of the latest step that began with a notice on show.
   last_shown: Duration = 0s,
+  // The notices that have come under the pointer since it last moved.
+  crept_in: Set<Id> = Set(),
 }
 
 fn Watcher.is_under_pointer(self, placed: Placement) -> Bool {
@@ -132,6 +134,7 @@ fn Watcher.perform(edit self, now: MonotonicTime, action: Action) {
       @pointer = point_from(number)
       @stack.move_pointer(now, @pointer)
     }
+    :point_again => @stack.move_pointer(now, @pointer)
     :leave => {
       @pointer = none
       @stack.move_pointer(now, none)
@@ -148,6 +151,13 @@ fn Watcher.perform(edit self, now: MonotonicTime, action: Action) {
   }
 }
 
+fn Watcher.note_creeping(edit self, before: [Placement]) {
+  for placed in @stack.placements() {
+    was_hovered = before.any(earlier => earlier.id == placed.id and earlier.is_hovered)
+    if @is_under_pointer(placed) and not was_hovered { @crept_in.add(placed.id) }
+  }
+}
+
 fn Watcher.check_books(edit self) {
   expect endings(edit @stack) == @due.take()
   shown = @stack.placements()
@@ -157,7 +167,10 @@ fn Watcher.check_books(edit self) {
     live = @live.first_where(live => live.id == placed.id) else panic("an ended notice is shown")
     expect placed.notice == live.notice and placed.count == live.count
     expect placed.time_left == live.time_left()
-    expect placed.buttons.all(button => button.is_enabled == live.notice.buttons.has(button.label))
+    for button in placed.buttons {
+      expect button.is_enabled
+        == (live.notice.buttons.has(button.label) and not @crept_in.has(placed.id))
+    }
   }
 }
 
@@ -264,10 +277,12 @@ fn Watcher.play(edit self, step: Step) {
   before = @stack.placements()
   was_closed = not @stack.is_fanned_out()
   drawn_in = @shape
+  pointer = @pointer
   delay = step.duration()
   now = at(@now + delay)
   @wait(delay)
   @perform(now, step.action)
+  if @pointer == pointer { @note_creeping(before) } else { @crept_in.clear() }
   @check_books()
   @check_layout()
   @check_arrivals(before)
