@@ -19,7 +19,7 @@
 8. A notice that would be shown if the fan were closed, pinned or not, never waits while the open fan has
    a place for it and shows all such notices that are ahead of it in line.
 9. No notice joins an open fan under my pointer or on top of another, and its joining moves no other.
-   Only a pile that starts again can put a new notice under my pointer.
+   But a closed pile, or one that starts again, can put a notice under my pointer.
 10. While any notice is live, at least one is shown.
 11. Unless I'm holding the fan open, every pinned notice is shown whole, with its buttons, and nothing
     covers it.
@@ -30,6 +30,7 @@
 14. A change of buttons never moves or resizes a box in an open fan.
 15. A button is shown enabled only if its notice has that button now.
 16. Posting never adds a second live notice with the same key.
+17. A notice that comes under my resting pointer shows no enabled button until I move the pointer.
 
 ## Other rules
 - One call expires at most one notice. The next one's countdown starts at that call, however late it
@@ -76,5 +77,7 @@
 - Calls don't prolong an empty fan's 500 ms, and at exactly 500 ms it's over. Once a notice joins, it's
   an ordinary open fan, and if it empties again it has a new 500 ms.
 - A new shape doesn't move or trim an open fan, even if it changes `max_pinned`.
+- A notice that came under a resting pointer stays disabled until the pointer moves, even if a new shape
+  takes it out from under the pointer first. Leaving the window is a move.
 - Hiding the window doesn't make the stack forget where the pointer was.
 - `dismiss` and `act` work on covered and waiting notices too, as for a keyboard shortcut.

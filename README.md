@@ -110,12 +110,17 @@ either, the notice keeps the buttons that it last showed, with any withdrawn one
 - The notice under the pointer never changes its buttons, so that Cancel can't turn into Delete just before
   a click. They wait until the pointer is off its box. A gap or another notice of the fan will do.
 
+**A resting pointer.** A closed pile that grows or widens, or one that starts again, can bring a notice under
+a pointer that hasn't moved. That notice shows all its buttons disabled until the pointer next moves, so that
+a click which was meant for the app can't press one. Reporting the same point again isn't a move. `act` still
+succeeds, as for a keyboard shortcut, so it's up to you to ignore a click on a disabled button.
+
 **Double clicks.** A fan whose last notice ends stays open with its holes, so the next notice joins it
 clear of the pointer, and a second click hits nothing. If none joins, it's over after 500 ms, or as soon
 as the pointer leaves it, and the next notice starts a new pile at the edge. Meanwhile it counts as fanned
 out, and needs no timer. A double click can still hit two notices in two ways:
 - If the fan shows nothing, and has no place for the first in line, the pile starts again at the edge,
-  even under the pointer.
+  even under the pointer. If the pointer is resting, the notice there has its buttons disabled until it moves.
 - A finger that lifts between two taps has left the fan, so the pile closes up before the second tap. The
   same goes for a mouse that slips off the fan.
 
@@ -174,9 +179,10 @@ hiding that's reported late doesn't get its time back.
 - In an open fan, the notice under the pointer keeps its position, its height and its button labels until
   it ends or the pointer is no longer on it. The others keep their position and height while the pointer is
   anywhere on the fan, whatever happens to their buttons.
-- Each of those others has its latest buttons, in order and all enabled, if it fits its box. One that's
-  taller keeps the labels that it last showed.
-- A button is enabled exactly when its notice has that button now.
+- Each of those others has its latest buttons, in order, if it fits its box. One that's taller keeps the
+  labels that it last showed.
+- A button is enabled exactly when its notice has that button now, and hasn't come under the pointer since
+  the call that last moved it.
 - Moving the pointer onto the pins or the pile moves no live notice that was drawn whole, and notices in a
   fan never overlap. The covered ones do move as it opens, even if the pointer is on one's strip.
 - The pile is fanned out whenever the pointer is on a notice or a gap between two, and never while it's

@@ -33,7 +33,8 @@ pub type Shape = pile.Shape
 pub type Point = pile.Point
 
 // In an open fan, a notice keeps the buttons that it last showed while it's under the pointer or
-// taller than its box. One of those is disabled if an update has withdrawn it.
+// taller than its box. One of those is disabled if the notice has withdrawn it. All are disabled on
+// a notice that has come under a resting pointer, until the pointer moves.
 pub data Button { label: Text, is_enabled: Bool }
 
 // A notice to draw. Its box is as wide as the pile, and starts `offset` from the pile's edge.
@@ -60,6 +61,9 @@ pub type Stack {
   // The latest time that any call has given.
   now: MonotonicTime = MonotonicTime.distant_past(),
   is_visible: Bool = true,
+  // The notices that have come under the pointer since it last moved. There can be several, since a
+  // narrower shape can take one out from under it again.
+  disarmed: List<Id> = [],
 }
   claim every pub method {
     if (old self).is_arranged() { @is_arranged() }
@@ -98,6 +102,7 @@ pub type Stack {
   claim every pub method { @pile.dates_emptying(old @pile, @now) }
 
   // Nor does a click that was meant for the app, however a notice comes under the pointer.
+  claim every pub method { disarms_until_moved(old self, self) }
   claim every pub method { offers_no_stray_click(old self, self) }
 
   // Only a post or an update can start a countdown afresh.
@@ -122,7 +127,7 @@ pub type Stack {
 pub fn Stack.new(shape: Shape = Shape {}, pace: Pace = Pace {}) -> Stack {
   claim result.is_arranged() and result.queue.posts == 0
   claim result.pile.shape == shape and result.queue.pace == pace
-  claim result.is_visible and result.pile.pointer is none
+  claim result.is_visible and result.pile.pointer is none and result.disarmed.is_empty()
   claim result.now == MonotonicTime.distant_past()
 
   Stack { queue: Queue.new(pace), pile: Pile.new(shape) }
@@ -225,6 +230,7 @@ pub fn Stack.advance(edit self, now: MonotonicTime) {
 }
 
 // Says where the pointer is, or with none, that it has left the window or a finger has lifted.
+// Reporting the same point again isn't a move, so it enables no button.
 pub fn Stack.move_pointer(edit self, now: MonotonicTime, pointer: Point?) {
   claim @now == max(old @now, now) and @pile.pointer == pointer
   claim if (old self).is_arranged() { keeps_pins_and_front(old self, self) }
@@ -235,7 +241,7 @@ pub fn Stack.move_pointer(edit self, now: MonotonicTime, pointer: Point?) {
   }
 
   @pass_time(now)
-  @pile.arrange(@now, @queue.entries, @pile.shape, pointer)
+  @arrange_for(@pile.shape, pointer)
 }
 
 // Says whether the user can see the window. No countdown runs while they can't.
@@ -252,7 +258,7 @@ pub fn Stack.set_shape(edit self, now: MonotonicTime, shape: Shape) {
   claim @now == max(old @now, now) and @pile.shape == shape
 
   @pass_time(now)
-  @pile.arrange(@now, @queue.entries, shape, @pile.pointer)
+  @arrange_for(shape, @pile.pointer)
 }
 
 // Returns the notices to draw, nearest the edge first. Paint them in reverse, so that the front one
@@ -263,6 +269,13 @@ pub fn Stack.placements(self) -> List<Placement> {
   claim result.size == @pile.slots.size
   claim every i, placed in result { is_drawn_as(@pile.slots[i], placed) }
   claim every placed in result { @queue.entries.any(entry => has_contents_of(entry, placed)) }
+  claim every placed in result {
+    every button in placed.buttons {
+      button.is_enabled
+        == (placed.notice.buttons.has(button.label) and not @disarmed.has(placed.id))
+    }
+  }
+
   claim every i, placed in result {
     placed.is_covered == (i > @pile.pinned and @pile.reach is none)
       and placed.is_hovered == is_under(@pile.pointer, @pile.shape, @pile.slots[i])
@@ -278,7 +291,7 @@ pub fn Stack.placements(self) -> List<Placement> {
     every placed in result {
       if placed.notice.height <= placed.height and not placed.is_covered and not placed.is_hovered {
         placed.buttons.map(button => button.label) == placed.notice.buttons
-          and placed.buttons.all(button => button.is_enabled)
+          and (@disarmed.has(placed.id) or placed.buttons.all(button => button.is_enabled))
       }
     }
   }
@@ -401,8 +414,20 @@ fn Stack.pass_time(edit self, now: MonotonicTime) {
   @now = now
 }
 
-fn Stack.arrange(edit self) {
-  @pile.arrange(@now, @queue.entries, @pile.shape, @pile.pointer)
+fn Stack.arrange(edit self) { @arrange_for(@pile.shape, @pile.pointer) }
+
+// Brings the pile up to date. If that puts a notice under a resting pointer, the user wasn't aiming
+// at it, so its buttons mustn't catch their click.
+fn Stack.arrange_for(edit self, shape: Shape, pointer: Point?) {
+  has_moved = pointer != @pile.pointer
+  was_hovered = @pile.hovered()
+  @pile.arrange(@now, @queue.entries, shape, pointer)
+  if has_moved {
+    @disarmed.clear()
+  } else if @pile.hovered() is some(id) and id != was_hovered {
+    @disarmed.retain(other => @queue.get(other) is not none)
+    @disarmed.push_unique(id)
+  }
 }
 
 fn Stack.placement(self, index: Int) -> Placement {
@@ -420,7 +445,7 @@ fn Stack.placement(self, index: Int) -> Placement {
     is_hovered: @pile.is_hovered(slot),
     buttons: slot.buttons.map(label => Button {
       label,
-      is_enabled: entry.notice.buttons.has(label),
+      is_enabled: entry.notice.buttons.has(label) and not @disarmed.has(slot.id),
     }),
     time_left: entry.time_left,
   }

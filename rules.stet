@@ -119,6 +119,16 @@ spec fn holds_aim(before: Stack, after: Stack) -> Bool {
   }
 }
 
+// A live notice is disarmed from when it comes under a resting pointer until the pointer moves.
+spec fn disarms_until_moved(before: Stack, after: Stack) -> Bool {
+  every entry in after.queue.entries {
+    has_come_under = after.is_pointing_at(entry.id) and not before.is_pointing_at(entry.id)
+    after.disarmed.has(entry.id)
+      == (after.pile.pointer == before.pile.pointer
+        and (has_come_under or before.disarmed.has(entry.id)))
+  }
+}
+
 // If the pointer hasn't moved, and is on a notice with an enabled button, it was on it already.
 spec fn offers_no_stray_click(before: Stack, after: Stack) -> Bool {
   if after.pile.pointer == before.pile.pointer {
@@ -158,9 +168,6 @@ spec fn has_contents_of(entry: Entry, placed: Placement) -> Bool {
     and placed.notice == entry.notice
     and placed.count == entry.count
     and placed.time_left == entry.time_left
-    and every button in placed.buttons {
-      button.is_enabled == entry.notice.buttons.has(button.label)
-    }
 }
 
 // The package's only two explicit panics are in these calls, and no caller's stack can reach them.

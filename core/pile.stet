@@ -112,6 +112,15 @@ pub fn Pile.is_hovered(self, slot: Slot) -> Bool {
   is_over(@pointer, @shape, slot.offset, slot.end())
 }
 
+// Returns the notice under the pointer.
+pub fn Pile.hovered(self) -> Id? {
+  claim every id: Id {
+    (result == id) == @slots.any(slot => slot.id == id and is_under(@pointer, @shape, slot))
+  }
+
+  @slots.first_where(slot => @is_hovered(slot))?.id
+}
+
 // Brings the pile up to date. While the pointer stays on the fan, nothing in it moves: a notice
 // that leaves leaves a hole, and one that arrives only fills a hole if the far end has no room.
 // That protects the button that the pointer is heading for as well as the one that it's on. A fan

@@ -58,7 +58,7 @@ test "each notice that a new shape brings under the pointer stays disabled, even
   stack.set_shape(at(0s), Shape { width: 100 })
   expect hovered(stack) is none and faces(stack) == "Disk full 0..64 (Delete), Saved 8..72"
   expect stack.update(at(0s), id, Notice { ..disk_full, height: 40 })
-  stack.set_shape(at(0s), Shape {})
+  stack.set_shape(at(0s), Shape { peek: 16 })
   expect faces(stack) == "Disk full 0..40 (Delete), Saved 48..88 (Open)"
   stack.move_pointer(at(0s), none)
   stack.move_pointer(at(0s), aim(20))
