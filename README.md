@@ -37,6 +37,11 @@ Report each event with its time. After each, handle `take_endings()`, draw `plac
 one timer to call `advance` at `next_expiry()`. Calling `advance` on every frame works too. Report any
 pending events before you advance, since time that has been counted isn't given back.
 
+**After a freeze,** give all the events that queued up one time: that at which drawing resumes. The package
+can't know what was drawn, so with their own times, one notice after another could expire unseen. This has a
+limit: the freeze still counts against the notice that was in front. That one can still expire, even if a
+hover or a press of its button is among the queued events.
+
 | Call | What it does |
 |-|-|
 | `Stack.new(shape, pace)` | Makes a stack. `Shape` has the pile's measurements and the most notices to pin, and `Pace` the reading speed. Both have defaults. |
@@ -133,9 +138,10 @@ These hold of the calls that you make, after any sequence of them, and for any `
 A notice is *live* until it ends, and *the line* is the live notices in the order given above. One is *drawn
 whole* if it's uncovered, at its full height and with its buttons.
 
-Two things are up to you. Give a stack only its own ids, since another stack's can name the wrong notice. And
-report events in order: a late one counts as happening at the latest time given so far, so a hover or a
-hiding that's reported late doesn't get its time back.
+Three things are up to you. Give a stack only its own ids, since another stack's can name the wrong notice.
+Report events in order: a late one counts as happening at the latest time given so far, so a hover or a
+hiding that's reported late doesn't get its time back. And after a freeze, give the queued events one time,
+since whatever a call leaves in front is taken to be on the screen.
 
 **Endings**
 - Every posted notice is either still live or has exactly one ending, which is handed over once.
@@ -147,7 +153,8 @@ hiding that's reported late doesn't get its time back.
 - A countdown goes down by exactly the time that its notice was at the front of a closed pile in a
   visible window. So time spent waiting, covered, hovered or hidden never counts. Only a merge into or an
   update of that same notice starts it afresh.
-- A notice expires at the first call by which its time is used up, and never sooner.
+- A notice expires at the first call by which its time is used up, and never sooner. Of several calls
+  with one time, only the first can expire a notice.
 - `next_expiry` is the first time at which a call would expire a notice. It's none exactly when no
   countdown is running, or the one that is outlasts the clock.
 

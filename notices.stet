@@ -2,7 +2,8 @@
 // clock: the caller tells it what happens and when, and asks it what to draw.
 //
 // Each call that reports an event takes the time of that event. The time since the previous call is
-// then counted as things stood during it, however seldom the caller calls.
+// then counted as things stood during it, however seldom the caller calls. So after a freeze, give
+// all the events that queued up the time at which drawing resumes, or notices can expire unseen.
 
 pub module
 
@@ -104,6 +105,13 @@ pub type Stack {
   // Nor does a click that was meant for the app, however a notice comes under the pointer.
   claim every pub method { disarms_until_moved(old self, self) }
   claim every pub method { offers_no_stray_click(old self, self) }
+
+  // Of the events that are given one time, as after a freeze, only the first can expire a notice.
+  claim every pub method except [take_endings] {
+    if (old self).is_arranged() and @now == old @now {
+      every entry in old @queue.entries { not @queue.has_expired(entry.id) }
+    }
+  }
 
   // Only a post or an update can start a countdown afresh.
   claim every pub method except [post, update, take_endings] {
