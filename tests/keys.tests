@@ -26,14 +26,18 @@ test "a new status replaces the old one with its key, and lines up by its own im
   var stack = Stack.new()
   offline = keyed("net", Notice { ..lasting("Offline"), importance: :urgent })
   first = stack.post(at(0s), offline)
-  stack.post(at(0s), offline)
+  second = stack.post(at(0s), offline)
   expect tallies(stack) == [(first, "Offline", 2)]
 
   other = stack.post(at(0s), news("A"))
-  stack.post(at(0s), keyed("net", news("Back online")))
+  fourth = stack.post(at(0s), keyed("net", news("Back online")))
   expect tallies(stack) == [(other, "A", 1), (first, "Back online", 1)]
   expect offsets(stack) == [("A", 0), ("Back online", 8)] and stack.next_expiry() == at(2060ms)
   expect stack.placements()[1].is_covered and stack.placements()[1].time_left == 2660ms
+
+  _ = stack.take_endings()
+  expect not stack.dismiss(at(0s), second)
+  expect stack.dismiss(at(0s), each(fourth, first)) and endings(edit stack) == [(first, :dismissed)]
 }
 
 test "a notice that's replaced under the pointer keeps its button labels" {

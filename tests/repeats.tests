@@ -9,7 +9,7 @@ test "a repeat is counted on the first, whose countdown starts again" {
   expect endings(edit stack) == [(second, :merged(first)), (third, :merged(first))]
   expect stack.placements().map(placed => (placed.id, Int(placed.count))) == [(first, 3)]
   expect stack.next_expiry() == at(7s)
-  expect not stack.dismiss(at(3s), second)
+  expect stack.dismiss(at(3s), second) and endings(edit stack) == [(first, :dismissed)]
 }
 
 test "a repeat finds a notice that's waiting" {
