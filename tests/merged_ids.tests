@@ -1,5 +1,6 @@
 // Whoever posted a repeat can withdraw the notice by the id that they were given.
 import notices { Id, Notice, Stack }
+import ./generated { notice_from }
 import ./helpers { at, endings, lasting, plain, tallies }
 
 fn post_thrice(edit stack: Stack, notice: Notice) -> List<Id> {
@@ -40,4 +41,17 @@ test "a merged id doesn't reach a later notice like the one that has expired" {
   expect not stack.dismiss(at(4s), ids[1])
   later = post_thrice(edit stack, plain("Saved"))
   expect not stack.dismiss(at(4s), ids[2]) and tallies(stack) == [(later[0], "Saved", 3)]
+}
+
+test "whatever is posted, the latest id withdraws it, and each post ends just once" (
+  numbers: List<u8>,
+) {
+  var stack = Stack.new()
+  ids = numbers.map(number => stack.post(at(0s), notice_from(number % 16)))
+  for i, id in reverse ids {
+    has_ended = stack.dismiss(at(0s), id)
+    expect has_ended or i < ids.size - 1
+  }
+
+  expect endings(edit stack).map(((id, _)) => Int(id)).sorted() == ids.map(id => Int(id))
 }

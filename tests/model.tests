@@ -62,6 +62,8 @@ type Model {
   posts: Int = 0,
   tickets: Int = 0,
   cards: List<Card> = [],
+  // The card that each post was merged into, unless that has been replaced since.
+  merged_into: Map<Id, Id> = Map(),
   endings: List<Ending> = [],
   frames: List<Frame> = [],
   drawn_width: Int = 0,
@@ -148,6 +150,12 @@ fn Model.renew(edit self, index: Int, notice: Notice) {
   @cards[index] = card
 }
 
+fn Model.replace(edit self, index: Int) {
+  id = @cards[index].id
+  @cards[index].count = 1
+  @merged_into.retain((_, into) => into != id)
+}
+
 fn Model.post(edit self, notice: Notice) -> Id {
   id = Id(@posts)
   @posts += 1
@@ -159,8 +167,13 @@ fn Model.post(edit self, notice: Notice) -> Id {
 
   if target is some(index) {
     @endings.push(Ending { id, notice, reason: :merged(@cards[index].id) })
-    if not have_same_gist(notice, @cards[index].notice) { @cards[index].count = 0 }
-    @cards[index].count += 1
+    if have_same_gist(notice, @cards[index].notice) {
+      @cards[index].count += 1
+    } else {
+      @replace(index)
+    }
+
+    @merged_into[id] = @cards[index].id
     @renew(index, notice)
   } else {
     ticket = @take_ticket()
@@ -308,7 +321,7 @@ fn play(edit stack: Stack, edit model: Model, step: Step) {
     }
     :dismiss(pick) => {
       id = model.pick(pick)
-      expect stack.dismiss(now, id) == model.end(id, :dismissed)
+      expect stack.dismiss(now, id) == model.end(model.merged_into.get(id) else id, :dismissed)
     }
     :act(pick) => {
       id = model.pick(pick)

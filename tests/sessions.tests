@@ -6,7 +6,13 @@ import ./generated {
 }
 import ./helpers { at, boxes, endings }
 
-data Live { id: Id, notice: Notice, count: Int = 1, time_read: Duration = 0s }
+data Live {
+  id: Id,
+  notice: Notice,
+  count: Int = 1,
+  merged: List<Id> = [],
+  time_read: Duration = 0s,
+}
 
 fn Live.time_left(self) -> Duration? {
   if @notice.progress is not none { return none }
@@ -91,8 +97,12 @@ fn Watcher.post(edit self, now: MonotonicTime, notice: Notice) {
   :merged(into) = reported[reported.size - 1].1 else panic("it wasn't merged")
   edit first = @live.first_where(live => live.id == into) else panic("merged into nothing")
   expect should_merge(notice, first.notice)
-  count = if is_repeat(notice, first.notice) { first.count + 1 } else { 1 }
-  first = Live { id: into, notice, count }
+  first = if is_repeat(notice, first.notice) {
+    Live { id: into, notice, count: first.count + 1, merged: first.merged + [id] }
+  } else {
+    Live { id: into, notice, merged: [id] }
+  }
+
   @due.push((id, :merged(into)))
 }
 
@@ -119,9 +129,9 @@ fn Watcher.perform(edit self, now: MonotonicTime, action: Action) {
     }
     :dismiss(pick) => {
       id = @pick(pick)
-      is_live = @live.any(live => live.id == id)
-      expect @stack.dismiss(now, id) == is_live
-      if is_live { @end(id, :dismissed) }
+      reached = @live.first_where(live => live.id == id or live.merged.has(id))?.id
+      expect @stack.dismiss(now, id) == (reached is not none)
+      if reached is some(own_id) { @end(own_id, :dismissed) }
     }
     :act(pick) => {
       id = @pick(pick)
