@@ -7,7 +7,8 @@
   at it, I have to move off it to get Retry, though a gap or another notice of the fan will do.
 
 ## Rules that must always hold
-1. Every notice that I post ends exactly once: as expired, dismissed, acted on or merged.
+1. Every notice that I post ends exactly once, whichever id I dismiss it by: as expired, dismissed, acted on
+   or merged.
 2. Time spent waiting, covered, hovered or in a hidden window never counts against a notice.
 3. A notice expires only when it has been readable for all of its time.
 4. The notice under my pointer stays put, with the same buttons, whatever arrives, leaves or changes.
@@ -80,4 +81,5 @@
 - A notice that came under a resting pointer stays disabled until the pointer moves, even if a new shape
   takes it out from under the pointer first. Leaving the window is a move.
 - Hiding the window doesn't make the stack forget where the pointer was.
+- A notice's own id always reaches it, however often it has been replaced.
 - `dismiss` and `act` work on covered and waiting notices too, as for a keyboard shortcut.

@@ -47,7 +47,7 @@ hover or a press of its button is among the queued events.
 | `Stack.new(shape, pace)` | Makes a stack. `Shape` has the pile's measurements and the most notices to pin, and `Pace` the reading speed. Both have defaults. |
 | `post(now, notice)` | Adds a notice, and returns its id. |
 | `update(now, id, notice)` | Replaces its contents. Returns false if it has ended, so that you can post the outcome instead. |
-| `dismiss(now, id)`, `act(now, id, label)` | End it, by closing it or by one of its buttons. |
+| `dismiss(now, id)`, `act(now, id, label)` | End it, by closing it or by one of its buttons. `dismiss` also takes a merged id. |
 | `move_pointer(now, point)` | Says where the pointer is. Pass `none` when it leaves the window, or a finger lifts. |
 | `set_visible(now, is_visible)` | Says whether the user can see the window. |
 | `set_shape(now, shape)` | Changes the measurements, as when the window is resized, or the most to pin. |
@@ -97,6 +97,11 @@ the first in line with that key, whatever else differs, and gives it its content
 height differs, and there's no progress, it's a repeat. Otherwise it *replaces* the notice, whose count
 becomes 1. An update never merges, so it can leave two notices with one key.
 
+**Merged ids.** Dismissing a merged post's id dismisses the notice that it was merged into, unless that has
+since ended or been replaced. The one new ending has the notice's own id. `update` and `act` fail for a merged
+id, so that one job's outcome can't overwrite another's. A notice keeps each such id, 8 bytes apiece, until it
+ends or is replaced. Posting a repeat doesn't get slower as the count grows.
+
 **The fan.** With the pointer on the pile, it fans out and all countdowns stop. Until the pointer
 leaves, nothing in it moves: a notice that ends leaves a hole, and a new one goes at the far end. If it
 doesn't fit there, it takes the *place* nearest the edge: an offset at which it ends within `max_height`,
@@ -145,8 +150,10 @@ since whatever a call leaves in front is taken to be on the screen.
 
 **Endings**
 - Every posted notice is either still live or has exactly one ending, which is handed over once.
-- `dismiss` succeeds exactly when the notice is still live, and `act` when it also has that button. Each
-  then ends just that notice, for that reason. Nothing else ends a notice but an expiry or a merge.
+- `dismiss` succeeds exactly when the id is a live notice's own, or was merged into a live one that hasn't
+  been replaced since. `act` succeeds exactly when it's a live notice's own, and that has the button. Each then
+  ends just that notice, under its own id and for that reason. Nothing else ends a notice but an expiry or a
+  merge.
 
 **Time**
 - A notice gets the time that its `lifetime` and your pace call for.
@@ -160,8 +167,9 @@ since whatever a call leaves in front is taken to be on the screen.
 
 **Repeats, updates and order**
 - A post is merged exactly when it repeats a live notice or has its key. The first such in line takes its
-  contents, and counts one more for a repeat, or else just one. The post itself ends at once, so from then on
-  use the id in `:merged(into)`.
+  contents, and counts one more for a repeat, or else just one. The post itself ends at once, so to update or
+  act, use the id in `:merged(into)`.
+- A notice never keeps more merged ids than its count.
 - Posting never adds a second live notice with the same key.
 - `update` returns whether the notice is still live, and if so replaces its contents and keeps its count.
   Its countdown starts again if anything but its height has changed.

@@ -191,16 +191,16 @@ pub fn Stack.update(edit self, now: MonotonicTime, id: Id, take updated: Notice)
   is_live
 }
 
-// Ends a notice, whether it's shown or waiting. Returns false if it has ended already.
+// Ends a notice, whether it's shown or waiting. The id of a post that was merged into it will do,
+// unless it has been replaced since, but the ending has its own. Returns whether it ended one.
 pub fn Stack.dismiss(edit self, now: MonotonicTime, id: Id) -> ignorable Bool {
   claim @now == max(old @now, now)
   claim if (old self).is_arranged() {
-    result == (old self).live_at(@now).any(entry => entry.id == id)
-      and if result {
-        only_ends(old self, self, id, :dismissed)
-      } else {
-        only_passes_time(old self, self)
-      }
+    if queue.standing_for((old self).live_at(@now), id) is some(own_id) {
+      result and only_ends(old self, self, own_id, :dismissed)
+    } else {
+      not result and only_passes_time(old self, self)
+    }
   }
 
   @pass_time(now)
@@ -446,7 +446,7 @@ fn Stack.placement(self, index: Int) -> Placement {
   Placement {
     id: slot.id,
     notice: entry.notice,
-    count: entry.count,
+    count: entry.tally.count,
     offset: slot.offset,
     height: slot.height,
     is_covered: @pile.is_covered(index),

@@ -166,7 +166,7 @@ spec fn is_drawn_as(slot: Slot, placed: Placement) -> Bool {
 spec fn has_contents_of(entry: Entry, placed: Placement) -> Bool {
   placed.id == entry.id
     and placed.notice == entry.notice
-    and placed.count == entry.count
+    and placed.count == entry.tally.count
     and placed.time_left == entry.time_left
 }
 

@@ -49,7 +49,8 @@ pub fn Notice.merges_into(self, other: Notice) -> Bool {
 
 // A repeat mustn't cost the user a button, a warning or time to read, so those have to match too.
 // Progress is never a repeat: it's a later stage of one job, or without a key, another job.
-pub fn Notice.repeats(self, other: Notice) -> Bool {
+// It's inline because a post tries it on the whole line.
+pub inline fn Notice.repeats(self, other: Notice) -> Bool {
   // All that a repeat can change is the height, and with a key, the text.
   spec text = if @merging is :by_key(_) { other.text } else { @text }
 

@@ -296,29 +296,36 @@ fn take_in(
     slots.is_empty() == not has_place([], first.notice.height, shape, point)
   }
 
-  // With no pins they're simply the first in line, so there's no need to search or copy.
-  if pinned == 0 {
-    proof chosen_without_pins(entries, shape)
-    return add_arrivals(edit slots, reach, entries[..spread.size], shape, point)
-  }
-
-  chosen = entries.filter(entry => spread.any(slot => slot.id == entry.id))
   proof shown_are_live(entries, shape)
   proof chosen_are_spread(spread, entries, shape)
-  prove chosen == chosen_of(entries, shape)
-  prove chosen.first() == entries.first()
-  add_arrivals(edit slots, reach, chosen, shape, point)
+
+  // Most calls bring nobody new, and needn't search the line.
+  if spread.all(wanted => slots.any(slot => slot.id == wanted.id)) { return reach }
+
+  // With no pins they're simply the first in line, so there's no need to search the rest.
+  searched = if pinned == 0 { entries[..spread.size] } else { entries }
+  proof {
+    if pinned == 0 { chosen_without_pins(spread, entries, shape) }
+  }
+
+  prove entries_in(spread, searched) == chosen_of(entries, shape)
+  prove entries_in(spread, entries).first() == entries.first()
+  add_arrivals(edit slots, reach, spread, searched, shape, point)
 }
 
-// Adds those of the chosen that the fan lacks, while there's room, and returns its new reach. This
-// may go past max_shown, or a pointer that was left on a full pile would keep urgent news away.
+// Adds those of a fresh fan that this one lacks, while there's room, and returns its new reach.
+// This may go past max_shown, or a pointer that was left on a full pile would keep urgent news
+// away.
 fn add_arrivals(
   edit slots: List<Slot>,
   reach: Pixels,
-  chosen: [Entry],
+  spread: [Slot],
+  entries: [Entry],
   shape: Shape,
   point: Point,
 ) -> Pixels {
+  spec chosen = entries_in(spread, entries)
+
   proved require chosen.all_distinct(entry => entry.id) and slots.all_distinct(slot => slot.id)
   proved require are_apart(slots) and far_end(slots) <= reach and 0 <= point.y < reach
   claim slots.all_distinct(slot => slot.id) and are_apart(slots)
@@ -335,7 +342,9 @@ fn add_arrivals(
   }
 
   var end = reach
-  for at, entry in chosen {
+  spec var at = 0
+  for seen, entry in entries {
+    invariant at == entries_in(spread, entries[..seen]).size and 0 <= at <= chosen.size
     invariant slots.all_distinct(slot => slot.id) and are_apart(slots)
     invariant end == reach_over(slots, reach)
 
@@ -352,6 +361,10 @@ fn add_arrivals(
       has_place([], chosen[0].notice.height, shape, point)
     }
 
+    // The others are skipped, and not filtered out, since a copy would take all the merged ids too.
+    proof is_next_chosen(spread, entries, seen)
+    if not spread.any(slot => slot.id == entry.id) { continue }
+    spec at += 1
     if slots.any(slot => slot.id == entry.id) { continue }
     slot = slot_after(end, entry, shape) else slot_in_hole(slots, entry, shape, point) else break
     end = max(end, slot.end())
@@ -360,7 +373,7 @@ fn add_arrivals(
     // This is the entry's best place, and it leaves those of the entries ahead as they were.
     prove is_place(slot.offset, [], entry.notice.height, shape, point)
     prove is_best_place(slot, slots, reach, shape, point)
-    proof joins_last(old slots, slots, chosen, at, slot, index)
+    proof joins_last(old slots, slots, chosen, at - 1, slot, index)
 
     slots.insert(index, slot)
   }

@@ -219,6 +219,12 @@ spec fn have_joined(
 
 spec fn is_shown(slots: [Slot], entry: Entry) -> Bool { slots.any(slot => slot.id == entry.id) }
 
+// The entries that have one of these slots, in the order of the line.
+spec fn entries_in(slots: [Slot], entries: [Entry]) -> [Entry] {
+  opaque
+  entries.filter(entry => is_shown(slots, entry))
+}
+
 // How far a fan of that reach extends once it has grown to cover the slots.
 spec fn reach_over(slots: [Slot], reach: Int) -> Int {
   if slots.last() is some(last) { max(reach, last.offset + last.height) } else { reach }

@@ -133,19 +133,35 @@ proof fn moves_as_stated(pile: Pile, spread: [Slot], entries: [Entry], shape: Sh
 
 proof fn chosen_are_spread(spread: [Slot], entries: [Entry], shape: Shape) {
   require are_spread(spread, shown_of(entries, shape), shape)
-  claim chosen_of(entries, shape)
-    == entries.filter(entry => spread.any(slot => slot.id == entry.id))
+  claim chosen_of(entries, shape) == entries_in(spread, entries)
 
   shown = shown_of(entries, shape)
   prove every i in 0..shown.size { shown[i].id == spread[i].id }
 }
 
-proof fn chosen_without_pins(entries: [Entry], shape: Shape) {
+proof fn is_next_chosen(spread: [Slot], entries: [Entry], at: Int) {
+  require 0 <= at < entries.size
+
+  spec ahead = entries_in(spread, entries[..at]).size
+
+  claim if is_shown(spread, entries[at]) {
+    entries_in(spread, entries).get(ahead) == entries[at]
+      and entries_in(spread, entries[..at + 1]).size == ahead + 1
+  } else {
+    entries_in(spread, entries[..at + 1]).size == ahead
+  }
+
+  prove entries == entries[..at + 1] + entries[at + 1..]
+}
+
+proof fn chosen_without_pins(spread: [Slot], entries: [Entry], shape: Shape) {
+  require are_spread(spread, shown_of(entries, shape), shape)
   require entries.all_distinct(entry => entry.id) and pins_of(entries, shape).is_empty()
 
   spec shown = shown_of(entries, shape)
 
   claim shown.size <= entries.size and chosen_of(entries, shape) == entries[..shown.size]
+  claim entries_in(spread, entries[..shown.size]) == entries[..shown.size]
 
   prove pile_beside(pins_of(entries, shape), entries) == entries
   prove shown.filter(entry => is_among(entry, shown)) == shown

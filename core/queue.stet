@@ -14,14 +14,20 @@ pub type Reason = expired | dismissed | acted(Text) | merged(Id)
 
 pub data Ending { id: Id, notice: Notice, reason: Reason }
 
+// The posts that a notice stands for. It starts again when the notice is replaced.
+pub data Tally {
+  count: Size = 1,
+  // The ids of those that were merged into it, oldest first. Each can dismiss it.
+  merged: List<Id> = [],
+}
+
 pub data Entry {
   id: Id,
   notice: Notice,
   // This is none for a notice that doesn't expire.
   time_left: Delay?,
-  // How many posts it stands for.
-  count: Size = 1,
-  // What's left of the time that it had when it took its place in line. A repeat or an update
+  tally: Tally = Tally {},
+  // What's left of the time that it had when it took its place in line. A merge or an update
   // starts its countdown again, but not this. It's unused for a notice that doesn't expire.
   turn_left: Duration,
 }
@@ -45,6 +51,13 @@ pub type Queue {
   claim is_in_order(@entries)
   claim @entries.all_distinct(entry => entry.id)
   claim every entry in @entries { (entry.time_left is not none) == entry.notice.expires() }
+
+  claim every entry in @entries { entry.tally.is_sound(@posts) }
+
+  // A merged id can dismiss only the notice that its own ending names.
+  claim every entry in @entries {
+    every id in entry.tally.merged { @was_merged(id, entry.id) }
+  }
 
   // Nothing is more important than the notice in front.
   claim every entry in @entries {
@@ -74,6 +87,11 @@ pub spec fn Queue.has_expired(self, id: Id) -> Bool {
   @endings.any(ending => ending.id == id and ending.reason == :expired)
 }
 
+spec fn Queue.was_merged(self, id: Id, into: Id) -> Bool {
+  @endings.any(ending => ending.id == id and ending.reason == :merged(into))
+    or @collected.any(ending => ending.id == id and ending.reason == :merged(into))
+}
+
 pub spec fn Queue.count_with_key(self, key: Text) -> Int {
   @entries.count(entry => entry.notice.merging == :by_key(key))
 }
@@ -95,6 +113,24 @@ spec fn is_in_order(entries: [Entry]) -> Bool {
   }
 }
 
+// It keeps no more ids than it counts, and they're in the order in which they were posted.
+spec fn Tally.is_sound(self, posts: Int) -> Bool {
+  @merged.size <= @count and are_ascending(@merged) and every id in @merged { Int(id) < posts }
+}
+
+spec fn are_ascending(ids: [Id]) -> Bool {
+  every j in 0..ids.size {
+    every i in 0..j { Int(ids[i]) < Int(ids[j]) }
+  }
+}
+
+fn Tally.has(self, id: Id) -> Bool {
+  proved require are_ascending(@merged)
+  claim result == @merged.has(id)
+
+  @merged.get(@merged.partition_point(other => Int(other) < Int(id))) == id
+}
+
 pub fn Queue.new(pace: Pace = Pace {}) -> Queue { Queue { pace } }
 
 pub fn Queue.post(edit self, take notice: Notice) -> Id {
@@ -111,10 +147,12 @@ pub fn Queue.post(edit self, take notice: Notice) -> Id {
         == old @endings + [Ending { id: result, notice: old notice, reason: :merged(first.id) }]
       and @entries.any(
         entry => entry.id == first.id
-          and entry.count == if (old notice).repeats(first.notice) { first.count + 1 } else { 1 }
+          and entry.tally.count
+            == if (old notice).repeats(first.notice) { first.tally.count + 1 } else { 1 }
       )
   } else {
-    @endings == old @endings and @entries.any(entry => entry.id == result and entry.count == 1)
+    @endings == old @endings
+      and @entries.any(entry => entry.id == result and entry.tally.count == 1)
   }
 
   id = Id(@posts)
@@ -123,7 +161,8 @@ pub fn Queue.post(edit self, take notice: Notice) -> Id {
   if @entries.find_where(entry => notice.merges_into(entry.notice)) is some(at) {
     @endings.push(Ending { id, notice, reason: :merged(@entries[at].id) })
     edit entry = @entries[at]
-    if notice.repeats(entry.notice) { entry.count += 1 } else { entry.count = 1 }
+    if notice.repeats(entry.notice) { entry.tally.count += 1 } else { entry.tally = Tally {} }
+    entry.tally.merged.push(id)
     @renew(at, notice)
   } else {
     time_left = notice.duration(@pace)
@@ -150,16 +189,15 @@ pub fn Queue.update(edit self, id: Id, take notice: Notice) -> Bool {
   true
 }
 
-// Returns false if the notice has ended already.
+// Returns false if no live notice has that id, or still stands for that post.
 pub fn Queue.dismiss(edit self, id: Id) -> Bool {
-  claim result == (old @entries).any(entry => entry.id == id)
-  claim if result {
-    @has_just_ended(old @entries, old @endings, id, :dismissed)
+  claim if standing_for(old @entries, id) is some(own_id) {
+    result and @has_just_ended(old @entries, old @endings, own_id, :dismissed)
   } else {
-    identical(self, old self)
+    not result and identical(self, old self)
   }
 
-  at = @position(id) else return false
+  at = @position(id) else @entries.find_where(entry => entry.tally.has(id)) else return false
   @end(at, :dismissed)
   true
 }
@@ -221,8 +259,8 @@ fn Queue.renew(edit self, at: Int, take notice: Notice) {
   time_left = notice.duration(@pace)
   has_had_turn = time_left is not none and @entries[at].turn_left <= 0s
   if has_had_turn or notice.rank() != @entries[at].notice.rank() {
-    Entry { id, count, .. } = @entries.remove(at)
-    line_up(edit @entries, Entry { id, notice, time_left, count, turn_left: time_left else 0s })
+    Entry { id, tally, .. } = @entries.remove(at)
+    line_up(edit @entries, Entry { id, notice, time_left, tally, turn_left: time_left else 0s })
   } else {
     @entries[at].notice = notice
     @entries[at].time_left = time_left

@@ -3,6 +3,12 @@
 
 part of queue
 
+// The own id of the live notice that stands for a post.
+pub spec fn standing_for(live: [Entry], id: Id) -> Id? {
+  if live.any(entry => entry.id == id) { return id }
+  live.first_where(entry => entry.tally.merged.has(id))?.id
+}
+
 // Whether that one entry has left those that were live, and its ending is the only new one.
 pub spec fn Queue.has_just_ended(
   self,
@@ -27,11 +33,21 @@ pub spec fn Queue.has_just_posted(
 ) -> Bool {
   opaque
   if live.find_where(entry => notice.merges_into(entry.notice)) is some(at) {
-    count = if notice.repeats(live[at].notice) { live[at].count + 1 } else { 1 }
-    @has_just_renewed(live, at, notice, count)
+    @entries.first_where(entry => entry.id == live[at].id) is some(later)
+      and is_tally_after(later.tally, live[at], id, notice)
+      and @has_just_renewed(live, at, notice, later.tally)
       and @endings == ended + [Ending { id, notice, reason: :merged(live[at].id) }]
   } else {
-    @has_just_lined_up(live, id, notice, 1) and @endings == ended
+    @has_just_lined_up(live, id, notice, Tally {}) and @endings == ended
+  }
+}
+
+// A repeat is one more post that the entry stands for, and a replacement is the only one.
+spec fn is_tally_after(tally: Tally, earlier: Entry, id: Id, notice: Notice) -> Bool {
+  if notice.repeats(earlier.notice) {
+    tally.count == earlier.tally.count + 1 and tally.merged == earlier.tally.merged + [id]
+  } else {
+    tally.count == 1 and tally.merged == [id]
   }
 }
 
@@ -42,30 +58,34 @@ pub spec fn Queue.has_just_updated(self, live: [Entry], id: Id, notice: Notice) 
   if live[at].notice == Notice { ..notice, height: live[at].notice.height } {
     @entries == live.with_item_at(at, Entry { ..live[at], notice })
   } else {
-    @has_just_renewed(live, at, notice, live[at].count)
+    @has_just_renewed(live, at, notice, live[at].tally)
   }
 }
 
 // One entry has new contents and all of their time, and the others are as they were. It keeps its
 // place for as long as it keeps its rank and has some of its turn left.
-spec fn Queue.has_just_renewed(self, live: [Entry], at: Int, notice: Notice, count: Int) -> Bool {
+spec fn Queue.has_just_renewed(self, live: [Entry], at: Int, notice: Notice, tally: Tally) -> Bool {
   earlier = live.get(at) else return false
   time_left = notice.duration(@pace)
   has_turn_left = time_left is none or earlier.turn_left > 0s
   if has_turn_left and notice.rank() == earlier.notice.rank() {
-    Size.of(count) is some(posts)
-      and @entries == live.with_item_at(at, Entry { ..earlier, notice, time_left, count: posts })
+    @entries == live.with_item_at(at, Entry { ..earlier, notice, time_left, tally })
   } else {
-    @has_just_lined_up(live.without(at), earlier.id, notice, count)
+    @has_just_lined_up(live.without(at), earlier.id, notice, tally)
   }
 }
 
 // One entry has gone in just ahead of those that it outranks, with all of its time and a whole turn
 // to come, and the others are as they were.
-spec fn Queue.has_just_lined_up(self, others: [Entry], id: Id, notice: Notice, count: Int) -> Bool {
-  posts = Size.of(count) else return false
+spec fn Queue.has_just_lined_up(
+  self,
+  others: [Entry],
+  id: Id,
+  notice: Notice,
+  tally: Tally,
+) -> Bool {
   time_left = notice.duration(@pace)
-  entry = Entry { id, notice, time_left, count: posts, turn_left: time_left else 0s }
+  entry = Entry { id, notice, time_left, tally, turn_left: time_left else 0s }
   at = others.find_where(other => other.notice.rank() < notice.rank()) else others.size
   @entries == others[..at] + [entry] + others[at..]
 }
