@@ -230,6 +230,7 @@ The proofs assume the claims of Stet's standard library and of its `unicode` pac
 - That characters are counted as a person sees them, and the default shape and pace.
 - That over a whole session every notice does end once it's read or closed, and that one which keeps
   repeating lets its equals through. The proofs cover each call on the way.
+- That a repeat is no slower after 200,000 of them (test/repeat_speed.stet).
 
 Examples test these. Generated sessions are also held to the rules in NOTES.md (tests/sessions.tests),
 and compared with a plain model on everything that a caller can see (tests/model.tests).
