@@ -1,5 +1,5 @@
 import notices { Button, Delay, Notice, Percent, Stack }
-import ./helpers { at, boxes, endings, plain, point }
+import ./helpers { at, boxes, endings, lasting, plain, point, tallies }
 
 fn uploading(progress: Percent) -> Notice {
   Notice { ..plain("Uploading"), buttons: ["Cancel"], progress }
@@ -73,4 +73,34 @@ test "Cancel doesn't turn into Delete under the pointer" {
   stack.move_pointer(at(2s), none)
   expect boxes(stack) == [(id, 0, 70)]
   expect stack.placements()[0].buttons == [Button { label: "Delete", is_enabled: true }]
+}
+
+test "new text starts the count again, and cuts off the earlier merged ids" {
+  var stack = Stack.new()
+  syncing = Notice { ..lasting("Syncing"), merging: each(:by_text, :by_key("sync")) }
+  ids = List.filled_by(3, _ => stack.post(at(0s), syncing))
+  expect stack.update(at(0s), ids[0], Notice { ..syncing, buttons: ["Stop"] })
+  expect tallies(stack) == [(ids[0], "Syncing", 3)]
+  expect stack.update(at(0s), ids[0], Notice { ..syncing, text: "Sync failed" })
+  expect tallies(stack) == [(ids[0], "Sync failed", 1)]
+  expect not stack.dismiss(at(0s), ids[1]) and tallies(stack) == [(ids[0], "Sync failed", 1)]
+  expect stack.dismiss(at(0s), ids[0])
+}
+
+test "any other update keeps the count and the merged ids" {
+  var stack = Stack.new()
+  syncing = lasting("Syncing")
+  ids = List.filled_by(3, _ => stack.post(at(0s), syncing))
+  updated = each(
+    syncing,
+    plain("Syncing"),
+    Notice { ..syncing, height: 64 },
+    Notice { ..syncing, importance: :urgent },
+    Notice { ..syncing, buttons: ["Stop"] },
+    Notice { ..syncing, progress: 5 },
+    Notice { ..syncing, merging: :kept_apart },
+  )
+
+  expect stack.update(at(0s), ids[0], updated) and tallies(stack) == [(ids[0], "Syncing", 3)]
+  expect stack.dismiss(at(0s), ids[1])
 }
