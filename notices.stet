@@ -124,6 +124,9 @@ pub type Stack {
     if (old self).is_arranged() { only_passes_time(old self, self) }
   }
 
+  // Only a repeat can carry a count, or other jobs' ids, over to a new text.
+  claim every pub method except [post] { @queue.tallies_follow_text(old @queue) }
+
   claim every pub method except [post] { @queue.posts == old @queue.posts }
   claim every pub method except [take_endings] { @queue.continues(old @queue) }
   claim every pub method except [move_pointer] { @pile.pointer == old @pile.pointer }

@@ -92,6 +92,16 @@ spec fn Queue.was_merged(self, id: Id, into: Id) -> Bool {
     or @collected.any(ending => ending.id == id and ending.reason == :merged(into))
 }
 
+// Each notice that says what it said earlier has the same tally, and any other has a fresh one.
+pub spec fn Queue.tallies_follow_text(self, earlier: Queue) -> Bool {
+  every entry in @entries {
+    any was in earlier.entries {
+      was.id == entry.id
+        and entry.tally == if entry.notice.text == was.notice.text { was.tally } else { Tally {} }
+    }
+  }
+}
+
 pub spec fn Queue.count_with_key(self, key: Text) -> Int {
   @entries.count(entry => entry.notice.merging == :by_key(key))
 }

@@ -185,6 +185,7 @@ fn Model.post(edit self, notice: Notice) -> Id {
 
 fn Model.update(edit self, id: Id, notice: Notice) -> Bool {
   index = @position(id) else return false
+  if @cards[index].notice.text != notice.text { @replace(index) }
   @cards[index].notice.height = notice.height
   if @cards[index].notice != notice { @renew(index, notice) }
   true

@@ -124,7 +124,11 @@ fn Watcher.perform(edit self, now: MonotonicTime, action: Action) {
       expect @stack.update(now, id, notice) == @live.any(live => live.id == id)
       if edit @live.first_where(live => live.id == id) is some(live) {
         if Notice { ..notice, height: live.notice.height } != live.notice { live.time_read = 0s }
-        live.notice = notice
+        if notice.text == live.notice.text {
+          live.notice = notice
+        } else {
+          live = Live { id, notice }
+        }
       }
     }
     :dismiss(pick) => {
