@@ -46,7 +46,7 @@ hover or a press of its button is among the queued events.
 |-|-|
 | `Stack.new(shape, pace)` | Makes a stack. `Shape` has the pile's measurements and the most notices to pin, and `Pace` the reading speed. Both have defaults. |
 | `post(now, notice)` | Adds a notice, and returns its id. |
-| `update(now, id, notice)` | Replaces its contents. Returns false if it has ended, so that you can post the outcome instead. |
+| `update(now, id, notice)` | Changes its contents. Returns false if it has ended, even as merged, so that you can post the outcome instead. |
 | `dismiss(now, id)`, `act(now, id, label)` | End it, by closing it or by one of its buttons. `dismiss` also takes a merged id. |
 | `move_pointer(now, point)` | Says where the pointer is. Pass `none` when it leaves the window, or a finger lifts. |
 | `set_visible(now, is_visible)` | Says whether the user can see the window. |
@@ -95,7 +95,11 @@ its own button, as an Undo may.
 **Keys.** Set `merging` to `:by_key(key)` to make one notice of a job or a status. Such a post is merged into
 the first in line with that key, whatever else differs, and gives it its contents. If only the text or the
 height differs, and there's no progress, it's a repeat. Otherwise it *replaces* the notice, whose count
-becomes 1. An update never merges, so it can leave two notices with one key.
+becomes 1.
+
+**Updates.** An update that changes the text replaces the notice too: its count becomes 1, and earlier merged
+ids no longer dismiss it. Any other update keeps both. An update never merges, so it can leave two notices
+with one key.
 
 **Merged ids.** Dismissing a merged post's id dismisses the notice that it was merged into, unless that has
 since ended or been replaced. The one new ending has the notice's own id. `update` and `act` fail for a merged
@@ -171,8 +175,9 @@ since whatever a call leaves in front is taken to be on the screen.
   act, use the id in `:merged(into)`.
 - A notice never keeps more merged ids than its count.
 - Posting never adds a second live notice with the same key.
-- `update` returns whether the notice is still live, and if so replaces its contents and keeps its count.
-  Its countdown starts again if anything but its height has changed.
+- `update` returns whether the id is a live notice's own, and if so changes its contents. With a new text it
+  has a count of 1 and no merged ids, and otherwise it keeps both. Its countdown starts again if anything but
+  its height has changed.
 - A new notice lines up behind its equals. The time that it has then is its *turn*, which only reading uses up.
 - A merge or an update keeps a notice's place in line, unless it restarts the countdown after the turn is
   used up, changes the importance, or changes whether the notice expires. Then it lines up again, with a

@@ -173,9 +173,10 @@ pub fn Stack.post(edit self, now: MonotonicTime, take posted: Notice) -> ignorab
   id
 }
 
-// Replaces a notice's contents, as when an upload advances or finishes. It keeps its id and its
-// count, and its countdown starts again unless only its height is new. An update never merges.
-// Returns false if the notice has ended already, so post any outcome that the user has to see.
+// Changes a notice's contents, as when an upload advances or finishes. It keeps its id, and its
+// countdown starts again unless only its height is new. A new text replaces it: its count becomes
+// 1, and the ids that were merged into it no longer dismiss it. An update never merges. Returns
+// false if that post has ended, even as merged, so post any outcome that the user has to see.
 pub fn Stack.update(edit self, now: MonotonicTime, id: Id, take updated: Notice) -> Bool {
   claim @now == max(old @now, now)
   claim if (old self).is_arranged() {
@@ -392,6 +393,12 @@ fn Stack.being_read(self) -> Id? {
 fn Stack.pass_time(edit self, now: MonotonicTime) {
   claim identical(self, Stack { ..old self, queue: @queue, now: max(old @now, now) })
   claim @queue.continues(old @queue) and @queue.posts == old @queue.posts
+  claim every entry in @queue.entries {
+    any was in old @queue.entries {
+      was.id == entry.id and was.notice == entry.notice and was.tally == entry.tally
+    }
+  }
+
   claim every key: Text {
     @queue.count_with_key(key) <= (old @queue).count_with_key(key)
   }
@@ -430,6 +437,8 @@ fn Stack.arrange(edit self) { @arrange_for(@pile.shape, @pile.pointer) }
 // Brings the pile up to date. If that puts a notice under a resting pointer, the user wasn't aiming
 // at it, so its buttons mustn't catch their click.
 fn Stack.arrange_for(edit self, shape: Shape, pointer: Point?) {
+  claim disarms_until_moved(old self, self) and holds_aim(old self, self)
+
   has_moved = pointer != @pile.pointer
   was_hovered = @pile.hovered()
   @pile.arrange(@now, @queue.entries, shape, pointer)

@@ -94,6 +94,7 @@ spec fn Queue.was_merged(self, id: Id, into: Id) -> Bool {
 
 // Each notice that says what it said earlier has the same tally, and any other has a fresh one.
 pub spec fn Queue.tallies_follow_text(self, earlier: Queue) -> Bool {
+  opaque
   every entry in @entries {
     any was in earlier.entries {
       was.id == entry.id
@@ -186,8 +187,11 @@ pub fn Queue.post(edit self, take notice: Notice) -> Id {
 pub fn Queue.update(edit self, id: Id, take notice: Notice) -> Bool {
   claim result == (old @entries).any(entry => entry.id == id)
   claim @has_just_updated(old @entries, id, old notice) and @endings == old @endings
+  claim @tallies_follow_text(old self)
+  claim every entry in @entries { entry.id == id or (old @entries).has(entry) }
 
   at = @position(id) else return false
+  if notice.text != @entries[at].notice.text { @entries[at].tally = Tally {} }
 
   // Measuring a notice again gives the user nothing new to read.
   if notice == Notice { ..@entries[at].notice, height: notice.height } {

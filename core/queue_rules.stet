@@ -51,14 +51,16 @@ spec fn is_tally_after(tally: Tally, earlier: Entry, id: Id, notice: Notice) -> 
   }
 }
 
-// Only the named entry has changed, if it's live, and a new height alone hasn't renewed it.
+// Only the named entry has changed, if it's live, and a new height alone hasn't renewed it. A new
+// text has replaced it.
 pub spec fn Queue.has_just_updated(self, live: [Entry], id: Id, notice: Notice) -> Bool {
   opaque
   at = live.find_where(entry => entry.id == id) else return @entries == live
   if live[at].notice == Notice { ..notice, height: live[at].notice.height } {
     @entries == live.with_item_at(at, Entry { ..live[at], notice })
   } else {
-    @has_just_renewed(live, at, notice, live[at].tally)
+    tally = if notice.text == live[at].notice.text { live[at].tally } else { Tally {} }
+    @has_just_renewed(live, at, notice, tally)
   }
 }
 
