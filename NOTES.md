@@ -1,17 +1,15 @@
 # Notes
 
 ## Open questions about the spec
-- Should the notice under my pointer get its new buttons at once too? "A notice shows its latest buttons
-  whenever it fits its box" says so, but rule 4 says that it keeps the same buttons, or Cancel could turn
-  into Delete as I click. For now rule 4 wins, for that one notice. So if an upload fails while I'm pointing
-  at it, I have to move off it to get Retry, though a gap or another notice of the fan will do.
+None.
 
 ## Rules that must always hold
 1. Every notice that I post ends exactly once, whichever id I dismiss it by: as expired, dismissed, acted on
    or merged.
 2. Time spent waiting, covered, hovered or in a hidden window never counts against a notice.
 3. A notice expires only when it has been readable for all of its time.
-4. The notice under my pointer stays put, with the same buttons, whatever arrives, leaves or changes.
+4. The notice under my pointer stays put, whatever arrives, leaves or changes. It keeps its button labels
+   until the pointer is off its box.
 5. Fanning out doesn't move the button that I was aiming at, and leaves no notice on top of another.
 6. A post is merged only into a notice that it repeats or that has its key, and only a repeat adds to
    the count.
