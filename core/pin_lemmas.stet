@@ -54,11 +54,7 @@ proof fn front_is_shown(entries: [Entry], shape: Shape) {
   claim pins.size <= shown.size and shown[..pins.size] == pins
   claim shown.get(pins.size) == front_beside(pins, entries)
 
-  outward = pins + pile_beside(pins, entries)
   prove pins.size == 0 or can_pin(pins.size, entries, shape)
-  prove pile_beside(pins, entries).first() == front_beside(pins, entries)
-  prove outward[..pins.size] == pins
-  prove outward.size == pins.size or has_room(outward, pins.size, shape, pins.size)
 }
 
 // Only live entries are shown, once each. The first in line always is, as a pin or as the front.
@@ -150,8 +146,6 @@ proof fn is_next_chosen(spread: [Slot], entries: [Entry], at: Int) {
   } else {
     entries_in(spread, entries[..at + 1]).size == ahead
   }
-
-  prove entries == entries[..at + 1] + entries[at + 1..]
 }
 
 proof fn chosen_without_pins(spread: [Slot], entries: [Entry], shape: Shape) {
