@@ -1,9 +1,7 @@
 # Notes
 
 ## Open questions about the spec
-- Should a post with a key and a new text start the count again, as an update does? For now it's a repeat if
-  nothing else differs, which suits "Saved a.txt" and then "Saved b.txt". But a lasting "Syncing", and then a
-  lasting "Sync failed" with its key, say "Sync failed ×2".
+There are none.
 
 ## Rules that must always hold
 1. Every notice that I post ends exactly once, whichever id I dismiss it by: as expired, dismissed, acted on

@@ -97,6 +97,10 @@ the first in line with that key, whatever else differs, and gives it its content
 height differs, and there's no progress, it's a repeat. Otherwise it *replaces* the notice, whose count
 becomes 1.
 
+Keys have a limit: the package can't tell a second saved file from a new status. So a lasting "Syncing" and
+then a lasting "Sync failed" with the same key say "Sync failed" with a count of 2. To change a status's text
+and have a count of 1, use `update`.
+
 **Updates.** An update that changes the text replaces the notice too: its count becomes 1, and earlier merged
 ids no longer dismiss it. Any other update keeps both. An update never merges, so it can leave two notices
 with one key.
