@@ -1,5 +1,5 @@
 import notices { Notice, Pace, Stack }
-import ./helpers { at, endings, plain }
+import ./helpers { aim, at, endings, hovered, news, plain }
 
 test "a notice expires when its reading time is up, and no sooner" {
   var stack = Stack.new()
@@ -47,6 +47,18 @@ test "time in a hidden window doesn't count, though no call came during it" {
   expect stack.next_expiry() is none
   stack.set_visible(at(1h), true)
   expect endings(edit stack).is_empty() and stack.next_expiry() == at(1h + 3s)
+}
+
+test "a hover is remembered through a hiding, and stops the countdown until the pointer leaves" {
+  var stack = Stack.new()
+  stack.post(at(0s), news("Saved"))
+  stack.move_pointer(at(1s), aim(20))
+  stack.set_visible(at(2s), false)
+  stack.set_visible(at(60s), true)
+  expect hovered(stack) == "Saved" and stack.placements()[0].time_left == 1300ms
+  expect stack.next_expiry() is none
+  stack.move_pointer(at(61s), none)
+  expect stack.next_expiry() == at(62_300ms)
 }
 
 test "a time that's past neither gives time back nor counts it twice" {

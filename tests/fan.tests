@@ -1,5 +1,5 @@
 import notices { Id, Notice, Point, Shape, Stack }
-import ./helpers { at, boxes, endings, plain, point }
+import ./helpers { aim, at, boxes, endings, faces, hovered, news, plain, point, undoable }
 
 fn post_three(edit stack: Stack) -> (Id, Id, Id) {
   a = stack.post(at(0s), plain("a"))
@@ -14,6 +14,23 @@ test "the pile fans out under the pointer, and the front notice stays where it w
   expect boxes(stack) == [(a, 0, 40), (b, 48, 60), (c, 116, 40)]
   expect stack.placements().all(placed => not placed.is_covered)
   expect stack.placements().map(placed => placed.buttons.size) == [0, 1, 0]
+}
+
+test "pointing at a strip fans out from the front, and may hover another notice" {
+  var stack = Stack.new()
+  for text in ["A", "B", "C"] { stack.post(at(0s), undoable(text)) }
+  stack.move_pointer(at(0s), aim(52))
+  expect faces(stack) == "A 0..40 [Undo], B 48..88 [Undo], C 96..136 [Undo]"
+  expect hovered(stack) == "B"
+}
+
+test "the space between the front and a strip that stands apart opens the fan" {
+  var stack = Stack.new(Shape { peek: 50 })
+  stack.post(at(0s), Notice { ..news("A"), height: 20 })
+  stack.post(at(0s), Notice { ..news("B"), height: 64 })
+  expect faces(stack) == "A 0..20, B 50..70" and stack.placements()[1].is_covered
+  stack.move_pointer(at(0s), aim(30))
+  expect stack.is_fanned_out() and faces(stack) == "A 0..20, B 28..92" and hovered(stack) == "B"
 }
 
 test "a fan and its arrivals are spaced by the caller's gap" {
@@ -131,6 +148,18 @@ test "notices that join an open fan together keep their order" {
   stack.move_pointer(at(0s), point(10))
   stack.set_shape(at(1s), Shape { max_shown: 3, gap: 2 })
   expect boxes(stack) == [(a, 0, 40), (b, 42, 60), (c, 104, 40)]
+}
+
+test "a smaller shape doesn't trim an open fan, and applies once the pointer leaves" {
+  var stack = Stack.new()
+  for text in ["A", "B", "C"] { stack.post(at(0s), undoable(text)) }
+  stack.move_pointer(at(0s), aim(20))
+  stack.set_shape(at(0s), Shape { max_height: 40, max_shown: 1 })
+  expect faces(stack) == "A 0..40 [Undo], B 48..88 [Undo], C 96..136 [Undo]"
+  expect stack.waiting_count() == 0
+  stack.move_pointer(at(0s), none)
+  expect faces(stack) == "A 0..40 [Undo]" and stack.waiting_count() == 2
+  expect stack.next_expiry() == at(5300ms)
 }
 
 test "an emptied fan with no place for the next notice starts again at the edge" {

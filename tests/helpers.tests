@@ -13,6 +13,8 @@ pub fn plain(text: Str) -> Notice { Notice { text, height: 40, lifetime: :exactl
 
 pub fn news(text: Str) -> Notice { Notice { text, height: 40 } }
 
+pub fn undoable(text: Str) -> Notice { Notice { text, height: 40, buttons: ["Undo"] } }
+
 pub fn lasting(text: Str) -> Notice { Notice { text, height: 40, lifetime: :until_dismissed } }
 
 pub fn upload(text: Str) -> Notice {

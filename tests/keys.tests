@@ -61,3 +61,13 @@ test "if an update has left two with a key, a post goes to the first, though it 
   expect endings(edit stack) == [(id, :merged(ahead))]
   expect tallies(stack) == [(behind, "Offline", 1), (ahead, "Still offline", 1)]
 }
+
+test "a keyed post that changes only the text is a repeat, but such an update counts one" {
+  var stack = Stack.new()
+  first = stack.post(at(0s), keyed("sync", lasting("Syncing")))
+  second = stack.post(at(0s), keyed("sync", lasting("Sync failed")))
+  expect tallies(stack) == [(first, "Sync failed", 2)] and stack.waiting_count() == 0
+  expect stack.update(at(0s), first, keyed("sync", lasting("Sync stopped")))
+  expect tallies(stack) == [(first, "Sync stopped", 1)]
+  expect not stack.dismiss(at(0s), second)
+}

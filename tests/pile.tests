@@ -1,5 +1,5 @@
 import notices { Notice, Shape, Stack }
-import ./helpers { at, boxes, plain }
+import ./helpers { at, boxes, endings, faces, plain, undoable }
 
 test "covered notices peek out behind the front one, at its height and without buttons" {
   var stack = Stack.new()
@@ -53,4 +53,14 @@ test "a notice that's taller than the room is shown alone" {
   tall = stack.post(at(0s), Notice { ..plain("tall"), height: 0x7fff_ffff })
   stack.post(at(0s), plain("b"))
   expect boxes(stack) == [(tall, 0, 0x7fff_ffff)]
+}
+
+test "a shortcut can press the button of a notice that's waiting or covered" {
+  var stack = Stack.new()
+  posted = ["A", "B", "C", "D"].map(text => stack.post(at(0s), undoable(text)))
+  expect stack.act(at(1s), posted[3], "Undo")
+  expect stack.act(at(1s), posted[1], "Undo")
+  expect endings(edit stack) == [(posted[3], :acted("Undo")), (posted[1], :acted("Undo"))]
+  expect faces(stack) == "A 0..40 [Undo], C 8..48" and stack.placements()[1].is_covered
+  expect stack.placements()[0].time_left == 4300ms
 }

@@ -1,5 +1,5 @@
 import notices { Button, Delay, Notice, Percent, Stack }
-import ./helpers { at, boxes, endings, lasting, plain, point, tallies }
+import ./helpers { at, boxes, endings, lasting, news, plain, point, tallies }
 
 fn uploading(progress: Percent) -> Notice {
   Notice { ..plain("Uploading"), buttons: ["Cancel"], progress }
@@ -103,4 +103,29 @@ test "any other update keeps the count and the merged ids" {
 
   expect stack.update(at(0s), ids[0], updated) and tallies(stack) == [(ids[0], "Syncing", 3)]
   expect stack.dismiss(at(0s), ids[1])
+}
+
+test "an update that makes two notices alike doesn't merge them, and a post goes to the first" {
+  var stack = Stack.new()
+  a = stack.post(at(0s), news("A"))
+  b = stack.post(at(0s), news("B"))
+  expect stack.update(at(0s), b, news("A"))
+  expect tallies(stack) == [(a, "A", 1), (b, "A", 1)] and endings(edit stack).is_empty()
+  repeat = stack.post(at(0s), news("A"))
+  expect endings(edit stack) == [(repeat, :merged(a))]
+  expect tallies(stack) == [(a, "A", 2), (b, "A", 1)]
+}
+
+test "a notice whose importance changes lines up behind its new equals" {
+  var stack = Stack.new()
+  a = stack.post(at(0s), Notice { ..news("A"), importance: :urgent })
+  b = stack.post(at(0s), news("B"))
+  c = stack.post(at(0s), news("C"))
+  expect stack.update(at(1s), c, Notice { ..news("C"), importance: :urgent })
+  expect stack.placements().map(placed => placed.id) == [a, c, b]
+  expect stack.next_expiry() == at(2060ms)
+  expect stack.update(at(1s), a, news("A"))
+  expect stack.placements().map(placed => placed.id) == [c, b, a]
+  expect stack.placements().all(placed => placed.time_left == 2060ms)
+  expect stack.next_expiry() == at(3060ms)
 }
