@@ -2,7 +2,8 @@
 // open, and the parts in pile/ work out the slots.
 
 part pile/slot, pile/choosing, pile/piling, pile/open_fan
-part pile_rules, pin_rules, pin_lemmas
+part pile_rules, pile/slot_rules, pile/choosing_rules, pile/piling_rules, pile/open_fan_rules
+part pin_lemmas
 
 import ./notice { Extent, Pixels }
 import ./queue { Entry, Id }
@@ -52,28 +53,6 @@ pub type Pile {
   claim if @reach is some(reach) {
     are_apart(@slots) and every slot in @slots { slot.end() <= reach }
   }
-
-pub spec fn is_under(pointer: Point?, shape: Shape, slot: Slot) -> Bool {
-  pointer is some(point)
-    and 0 <= point.x < shape.width
-    and slot.offset <= point.y < slot.offset + slot.height
-}
-
-spec fn are_apart(slots: [Slot]) -> Bool {
-  every j in 0..slots.size {
-    every i in 0..j { slots[i].offset + slots[i].height <= slots[j].offset }
-  }
-}
-
-// Whether the pile shows only these entries, with the pins and the front whole unless it's fanned
-// out.
-pub spec fn Pile.shows(self, entries: [Entry]) -> Bool {
-  (every slot in @slots { entries.any(entry => entry.id == slot.id) })
-    and @slots.is_empty() == entries.is_empty()
-    and if @reach is none {
-      @pinned == pins_of(entries, @shape).size and are_pins_and_front(@uncovered(), entries, @shape)
-    }
-}
 
 pub fn Pile.new(shape: Shape) -> Pile { Pile { shape } }
 

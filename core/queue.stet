@@ -76,37 +76,6 @@ pub type Queue {
     }) and every id: Id { @has_expired(id) == (old self).has_expired(id) }
   }
 
-// Whether this still has the earlier queue's pace, and all of its endings.
-pub spec fn Queue.continues(self, earlier: Queue) -> Bool {
-  @pace == earlier.pace
-    and @collected == earlier.collected
-    and @endings.starts_with(earlier.endings)
-}
-
-pub spec fn Queue.has_expired(self, id: Id) -> Bool {
-  @endings.any(ending => ending.id == id and ending.reason == :expired)
-}
-
-spec fn Queue.was_merged(self, id: Id, into: Id) -> Bool {
-  @endings.any(ending => ending.id == id and ending.reason == :merged(into))
-    or @collected.any(ending => ending.id == id and ending.reason == :merged(into))
-}
-
-// Each notice that says what it said earlier has the same tally, and any other has a fresh one.
-pub spec fn Queue.tallies_follow_text(self, earlier: Queue) -> Bool {
-  opaque
-  every entry in @entries {
-    any was in earlier.entries {
-      was.id == entry.id
-        and entry.tally == if entry.notice.text == was.notice.text { was.tally } else { Tally {} }
-    }
-  }
-}
-
-pub spec fn Queue.count_with_key(self, key: Text) -> Int {
-  @entries.count(entry => entry.notice.merging == :by_key(key))
-}
-
 // No entry has an ending, and the front one isn't in line a second time.
 pub proof fn entries_are_live(queue: Queue) {
   claim every entry in queue.entries { not queue.has_expired(entry.id) }
@@ -115,23 +84,6 @@ pub proof fn entries_are_live(queue: Queue) {
   prove every entry in queue.entries {
     queue.entries.count(other => other.id == entry.id) == 1
       and queue.endings.count(ending => ending.id == entry.id) == 0
-  }
-}
-
-spec fn is_in_order(entries: [Entry]) -> Bool {
-  every j in 0..entries.size {
-    every i in 0..j { entries[i].notice.rank() >= entries[j].notice.rank() }
-  }
-}
-
-// It keeps no more ids than it counts, and they're in the order in which they were posted.
-spec fn Tally.is_sound(self, posts: Int) -> Bool {
-  @merged.size <= @count and are_ascending(@merged) and every id in @merged { Int(id) < posts }
-}
-
-spec fn are_ascending(ids: [Id]) -> Bool {
-  every j in 0..ids.size {
-    every i in 0..j { Int(ids[i]) < Int(ids[j]) }
   }
 }
 

@@ -1,13 +1,63 @@
-// What each change does to a queue. These take the entries and endings that the change found, and
-// not the earlier queue, so that a Stack can claim the same of a call in which time passes first.
+// The terms for claims about a queue.
 
 part of queue
+
+spec fn is_in_order(entries: [Entry]) -> Bool {
+  every j in 0..entries.size {
+    every i in 0..j { entries[i].notice.rank() >= entries[j].notice.rank() }
+  }
+}
+
+// It keeps no more ids than it counts, and they're in the order in which they were posted.
+spec fn Tally.is_sound(self, posts: Int) -> Bool {
+  @merged.size <= @count and are_ascending(@merged) and every id in @merged { Int(id) < posts }
+}
+
+spec fn are_ascending(ids: [Id]) -> Bool {
+  every j in 0..ids.size {
+    every i in 0..j { Int(ids[i]) < Int(ids[j]) }
+  }
+}
+
+spec fn Queue.was_merged(self, id: Id, into: Id) -> Bool {
+  @endings.any(ending => ending.id == id and ending.reason == :merged(into))
+    or @collected.any(ending => ending.id == id and ending.reason == :merged(into))
+}
+
+pub spec fn Queue.has_expired(self, id: Id) -> Bool {
+  @endings.any(ending => ending.id == id and ending.reason == :expired)
+}
+
+pub spec fn Queue.count_with_key(self, key: Text) -> Int {
+  @entries.count(entry => entry.notice.merging == :by_key(key))
+}
 
 // The own id of the live notice that stands for a post.
 pub spec fn standing_for(live: [Entry], id: Id) -> Id? {
   if live.any(entry => entry.id == id) { return id }
   live.first_where(entry => entry.tally.merged.has(id))?.id
 }
+
+// Whether this still has the earlier queue's pace, and all of its endings.
+pub spec fn Queue.continues(self, earlier: Queue) -> Bool {
+  @pace == earlier.pace
+    and @collected == earlier.collected
+    and @endings.starts_with(earlier.endings)
+}
+
+// Each notice that says what it said earlier has the same tally, and any other has a fresh one.
+pub spec fn Queue.tallies_follow_text(self, earlier: Queue) -> Bool {
+  opaque
+  every entry in @entries {
+    any was in earlier.entries {
+      was.id == entry.id
+        and entry.tally == if entry.notice.text == was.notice.text { was.tally } else { Tally {} }
+    }
+  }
+}
+
+// The rest say what each change does. They take the entries and endings that it found, and not the
+// earlier queue, so that a Stack can claim the same of a call in which time passes first.
 
 // Whether that one entry has left those that were live, and its ending is the only new one.
 pub spec fn Queue.has_just_ended(

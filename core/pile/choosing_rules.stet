@@ -1,4 +1,4 @@
-// Which notices are pinned and which are shown beside them, as the claims state it.
+// The terms for claims about which notices are pinned and shown, and how a fresh fan lays them out.
 
 part of pile
 
@@ -95,4 +95,29 @@ spec fn are_pins_and_front(slots: [Slot], entries: [Entry], shape: Shape) -> Boo
     } else {
       slots.size == pins.size
     }
+}
+
+// Where the notice that follows these starts, in a fan that has just opened.
+spec fn fan_offset(ahead: [Entry], shape: Shape) -> Int {
+  ahead.sum(entry => entry.notice.height + shape.gap)
+}
+
+// Each slot shows all of its entry, a gap beyond the one before.
+spec fn are_spread(slots: [Slot], shown: [Entry], shape: Shape) -> Bool {
+  slots.size == shown.size and every i, slot in slots {
+    is_whole(slot, shown[i]) and slot.offset == fan_offset(shown[..i], shape)
+  }
+}
+
+// The slots of a fan that has just opened, with all that laying a pile out needs to know of them.
+spec fn is_fresh_fan(slots: [Slot], entries: [Entry], shape: Shape) -> Bool {
+  pinned = pins_of(entries, shape).size
+  are_spread(slots, shown_of(entries, shape), shape)
+    and pinned <= slots.size
+    and are_pins_and_front(slots.first_items(pinned + 1), entries, shape)
+    and are_apart(slots)
+    and Pixels.of(reach_over(slots, 0)) is not none
+    and slots.all_distinct(slot => slot.id)
+    and slots.is_empty() == entries.is_empty()
+    and every slot in slots { entries.any(entry => entry.id == slot.id) }
 }
