@@ -3,7 +3,7 @@
 
 part pile/slot, pile/choosing, pile/piling, pile/open_fan
 part pile_rules, pile/slot_rules, pile/choosing_rules, pile/piling_rules, pile/open_fan_rules
-part pin_lemmas
+part pile_lemmas, pile/choosing_lemmas, pile/open_fan_lemmas
 
 import ./notice { Extent, Pixels }
 import ./queue { Entry, Id }

@@ -136,46 +136,3 @@ pub spec fn Pile.extends(self, before: Pile, entries: [Entry]) -> Bool {
     and to == reach_over(@slots, before.extent())
     and have_joined(kept, @slots, before.extent(), chosen_of(entries, @shape), @shape, point)
 }
-
-// Just the live slots are kept, each in its own box, so they're still apart and reach no further.
-proof fn kept_stay_put(slots: [Slot], entries: [Entry], shape: Shape, point: Point) {
-  require slots.all_distinct(slot => slot.id) and are_apart(slots)
-
-  spec kept = kept_of(slots, entries, shape, point)
-
-  claim kept.all_distinct(slot => slot.id) and are_apart(kept)
-  claim reach_over(kept, 0) <= reach_over(slots, 0)
-  claim every slot in slots {
-    if entries.any(entry => entry.id == slot.id) {
-      kept.has(refreshed(slot, entries, shape, point))
-    }
-  }
-
-  claim every later in kept {
-    entries.any(entry => entry.id == later.id)
-      and slots.any(slot => later == refreshed(slot, entries, shape, point))
-  }
-}
-
-// The entry at `at` finds all the slots so far, and its own is no concern of those ahead of it.
-proof fn joins_last(
-  kept: [Slot],
-  slots: [Slot],
-  entries: [Entry],
-  at: Int,
-  slot: Slot,
-  index: Int,
-) {
-  require 0 <= at < entries.size and 0 <= index <= slots.size
-  require only_adds(kept, slots, entries[..at]) and not kept.has(slot)
-  require every k in 0..at { entries[k].id != slot.id }
-
-  spec joined = slots[..index] + [slot] + slots[index..]
-
-  claim already_there(kept, joined, entries[..at]) == slots
-  claim every k in 0..at {
-    already_there(kept, joined, entries[..k]) == already_there(kept, slots, entries[..k])
-  }
-
-  prove already_there(kept, slots, entries[..at]) == slots
-}

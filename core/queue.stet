@@ -1,7 +1,7 @@
 // The notices that haven't ended, in the order in which they get to the front, and the endings that
 // the caller hasn't collected yet.
 
-part queue_rules
+part queue_rules, queue_lemmas
 
 import ./notice { Delay, Notice, Pace }
 
@@ -75,17 +75,6 @@ pub type Queue {
         )
     }) and every id: Id { @has_expired(id) == (old self).has_expired(id) }
   }
-
-// No entry has an ending, and the front one isn't in line a second time.
-pub proof fn entries_are_live(queue: Queue) {
-  claim every entry in queue.entries { not queue.has_expired(entry.id) }
-  claim every i in 1..queue.entries.size { queue.entries[i].id != queue.entries[0].id }
-
-  prove every entry in queue.entries {
-    queue.entries.count(other => other.id == entry.id) == 1
-      and queue.endings.count(ending => ending.id == entry.id) == 0
-  }
-}
 
 fn Tally.has(self, id: Id) -> Bool {
   proved require are_ascending(@merged)

@@ -1,4 +1,4 @@
-// The facts about pins that the proofs of the pile and of a Stack rest on.
+// The lemmas about which notices are pinned and shown.
 
 part of pile
 
@@ -73,11 +73,13 @@ proof fn shown_are_live(entries: [Entry], shape: Shape) {
   prove outward.all_distinct(entry => entry.id)
 }
 
+// A walk along the line that skips the pins meets the pile's entries in their order.
 proof fn is_next_in_pile(pins: [Entry], entries: [Entry], at: Int) {
   require 0 <= at < entries.size and not is_among(entries[at], pins)
   claim pile_beside(pins, entries).get(pile_beside(pins, entries[..at]).size) == entries[at]
 }
 
+// The room ends at the first place that has none.
 proof fn room_ends_at(outward: [Entry], pinned: Int, shape: Shape, from: Int, end: Int) {
   require from <= end and not has_room(outward, pinned, shape, end)
   require every i in from..end { has_room(outward, pinned, shape, i) }
@@ -108,82 +110,4 @@ proof fn fills_the_room(slots: [Slot], entries: [Entry], shape: Shape) {
   prove are_spread(slots, shown_of(entries, shape), shape)
   front_is_shown(entries, shape)
   shown_are_live(entries, shape)
-}
-
-// A whole notice would move just if its slot isn't among a fresh fan's pins and front.
-proof fn moves_as_stated(pile: Pile, spread: [Slot], entries: [Entry], shape: Shape) {
-  require is_fresh_fan(spread, entries, shape)
-
-  spec whole = spread.first_items(pins_of(entries, shape).size + 1)
-
-  claim pile.has_one_to_move(entries, shape) == pile.uncovered()
-    .any(slot => not whole.has(slot) and entries.any(entry => entry.id == slot.id))
-  claim if are_pins_and_front(pile.uncovered(), entries, shape) { pile.uncovered() == whole }
-
-  prove are_spread(
-    whole,
-    shown_of(entries, shape).first_items(pins_of(entries, shape).size + 1),
-    shape,
-  )
-}
-
-proof fn chosen_are_spread(spread: [Slot], entries: [Entry], shape: Shape) {
-  require are_spread(spread, shown_of(entries, shape), shape)
-  claim chosen_of(entries, shape) == entries_in(spread, entries)
-
-  shown = shown_of(entries, shape)
-  prove every i in 0..shown.size { shown[i].id == spread[i].id }
-}
-
-proof fn is_next_chosen(spread: [Slot], entries: [Entry], at: Int) {
-  require 0 <= at < entries.size
-
-  spec ahead = entries_in(spread, entries[..at]).size
-
-  claim if is_shown(spread, entries[at]) {
-    entries_in(spread, entries).get(ahead) == entries[at]
-      and entries_in(spread, entries[..at + 1]).size == ahead + 1
-  } else {
-    entries_in(spread, entries[..at + 1]).size == ahead
-  }
-}
-
-proof fn chosen_without_pins(spread: [Slot], entries: [Entry], shape: Shape) {
-  require are_spread(spread, shown_of(entries, shape), shape)
-  require entries.all_distinct(entry => entry.id) and pins_of(entries, shape).is_empty()
-
-  spec shown = shown_of(entries, shape)
-
-  claim shown.size <= entries.size and chosen_of(entries, shape) == entries[..shown.size]
-  claim entries_in(spread, entries[..shown.size]) == entries[..shown.size]
-
-  prove pile_beside(pins_of(entries, shape), entries) == entries
-  prove shown.filter(entry => is_among(entry, shown)) == shown
-  prove entries[shown.size..].filter(entry => is_among(entry, shown)).is_empty()
-}
-
-// A countdown that runs down, and doesn't end, changes neither the pins nor the front.
-pub proof fn reading_moves_nothing(pile: Pile, entries: [Entry], at: Int, later: Entry) {
-  require 0 <= at < entries.size and pile.shows(entries)
-  require later.id == entries[at].id
-    and later.notice == entries[at].notice
-    and later.notice.expires()
-  claim pile.shows(entries.with_item_at(at, later))
-
-  after = entries.with_item_at(at, later)
-  prove every count in 0..=lasting(entries).size {
-    can_pin(count, after, pile.shape) == can_pin(count, entries, pile.shape)
-  } by {
-    front_is_alike(lasting(entries)[..count], entries, at, later)
-  }
-}
-
-proof fn front_is_alike(pins: [Entry], entries: [Entry], at: Int, later: Entry) {
-  require 0 <= at < entries.size
-  require later.id == entries[at].id and later.notice == entries[at].notice
-
-  spec was = front_beside(pins, entries)
-  spec now = front_beside(pins, entries.with_item_at(at, later))
-
-  claim now?.id == was?.id and now?.notice == was?.notice
 }
