@@ -113,7 +113,7 @@ spec fn holds_aim(before: Stack, after: Stack) -> Bool {
   every slot in before.pile.slots {
     if before.pile.reach is not none
         and is_under(after.pile.pointer, after.pile.shape, slot)
-        and after.queue.entries.any(entry => entry.id == slot.id) {
+        and slot.is_live(after.queue.entries) {
       after.pile.slots.has(slot)
     }
   }

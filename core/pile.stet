@@ -108,9 +108,7 @@ pub fn Pile.arrange(
   // buttons.
   claim if old @reach is not none and (old @slots).any(slot => is_under(pointer, shape, slot)) {
     every slot in old @slots {
-      if entries.any(entry => entry.id == slot.id) {
-        @slots.has(refreshed(slot, entries, shape, pointer))
-      }
+      if slot.is_live(entries) { @slots.has(refreshed(slot, entries, shape, pointer)) }
     }
   }
 

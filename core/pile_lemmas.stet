@@ -8,8 +8,8 @@ proof fn moves_as_stated(pile: Pile, spread: [Slot], entries: [Entry], shape: Sh
 
   spec whole = spread.first_items(pins_of(entries, shape).size + 1)
 
-  claim pile.has_one_to_move(entries, shape) == pile.uncovered()
-    .any(slot => not whole.has(slot) and entries.any(entry => entry.id == slot.id))
+  claim pile.has_one_to_move(entries, shape)
+    == pile.uncovered().any(slot => not whole.has(slot) and slot.is_live(entries))
   claim if are_pins_and_front(pile.uncovered(), entries, shape) { pile.uncovered() == whole }
 
   prove are_spread(

@@ -5,7 +5,7 @@ part of pile
 // Whether the pile shows only these entries, with the pins and the front whole unless it's fanned
 // out.
 pub spec fn Pile.shows(self, entries: [Entry]) -> Bool {
-  (every slot in @slots { entries.any(entry => entry.id == slot.id) })
+  (every slot in @slots { slot.is_live(entries) })
     and @slots.is_empty() == entries.is_empty()
     and if @reach is none {
       @pinned == pins_of(entries, @shape).size and are_pins_and_front(@uncovered(), entries, @shape)
@@ -21,7 +21,7 @@ spec fn Pile.stays_on(self, before: Pile, now: MonotonicTime) -> Bool {
 
 // Whether all that this pile shows have ended, and its fan has no place for the first in line.
 spec fn Pile.has_to_start_again(self, entries: [Entry], shape: Shape, point: Point) -> Bool {
-  not @slots.any(slot => entries.any(entry => entry.id == slot.id))
+  not @slots.any(slot => slot.is_live(entries))
     and entries.first() is some(first)
     and not has_place([], first.notice.height, shape, point)
 }
@@ -42,7 +42,7 @@ spec fn Pile.has_one_to_move(self, entries: [Entry], shape: Shape) -> Bool {
   opaque
   whole = shown_of(entries, shape).first_items(pins_of(entries, shape).size + 1)
   any slot in @uncovered() {
-    entries.any(entry => entry.id == slot.id) and not any i in 0..whole.size {
+    slot.is_live(entries) and not any i in 0..whole.size {
       is_whole(slot, whole[i]) and slot.offset == fan_offset(whole[..i], shape)
     }
   }
@@ -60,7 +60,7 @@ pub spec fn Pile.holds_open(self, before: Pile, now: MonotonicTime, entries: [En
 // Each live notice that was drawn whole still is, in the same box and with the same buttons.
 pub spec fn Pile.keeps_whole(self, before: Pile, entries: [Entry]) -> Bool {
   every slot in before.uncovered() {
-    if entries.any(entry => entry.id == slot.id) { @uncovered().has(slot) }
+    if slot.is_live(entries) { @uncovered().has(slot) }
   }
 }
 

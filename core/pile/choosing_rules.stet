@@ -119,5 +119,5 @@ spec fn is_fresh_fan(slots: [Slot], entries: [Entry], shape: Shape) -> Bool {
     and Pixels.of(reach_over(slots, 0)) is not none
     and slots.all_distinct(slot => slot.id)
     and slots.is_empty() == entries.is_empty()
-    and every slot in slots { entries.any(entry => entry.id == slot.id) }
+    and every slot in slots { slot.is_live(entries) }
 }

@@ -11,14 +11,11 @@ proof fn kept_stay_put(slots: [Slot], entries: [Entry], shape: Shape, point: Poi
   claim kept.all_distinct(slot => slot.id) and are_apart(kept)
   claim reach_over(kept, 0) <= reach_over(slots, 0)
   claim every slot in slots {
-    if entries.any(entry => entry.id == slot.id) {
-      kept.has(refreshed(slot, entries, shape, point))
-    }
+    if slot.is_live(entries) { kept.has(refreshed(slot, entries, shape, point)) }
   }
 
   claim every later in kept {
-    entries.any(entry => entry.id == later.id)
-      and slots.any(slot => later == refreshed(slot, entries, shape, point))
+    later.is_live(entries) and slots.any(slot => later == refreshed(slot, entries, shape, point))
   }
 }
 

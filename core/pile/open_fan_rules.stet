@@ -12,9 +12,7 @@ spec fn refreshed(slot: Slot, entries: [Entry], shape: Shape, pointer: Point?) -
 // What's left of these slots in a fan that's held open, before any others join it.
 spec fn kept_of(slots: [Slot], entries: [Entry], shape: Shape, point: Point) -> [Slot] {
   opaque
-  slots
-    .filter(slot => entries.any(entry => entry.id == slot.id))
-    .map(slot => refreshed(slot, entries, shape, point))
+  slots.filter(slot => slot.is_live(entries)).map(slot => refreshed(slot, entries, shape, point))
 }
 
 // Only those that would be shown if the fan were closed have joined it, and as many as could.

@@ -2,6 +2,9 @@
 
 part of pile
 
+// Whether the slot's notice hasn't ended.
+pub spec fn Slot.is_live(self, entries: [Entry]) -> Bool { entries.any(entry => entry.id == @id) }
+
 pub spec fn is_under(pointer: Point?, shape: Shape, slot: Slot) -> Bool {
   pointer is some(point)
     and 0 <= point.x < shape.width
