@@ -65,6 +65,14 @@ pub fn Pile.front(self) -> Id? {
 
 pub fn Pile.is_covered(self, index: Int) -> Bool { not @is_fanned_out() and index > @pinned }
 
+// Returns the slots that are drawn whole: the pins and the pile's front, or all of a fan.
+pub fn Pile.uncovered(self) -> [Slot] {
+  claim @slots.starts_with(result)
+  claim every i in 0..@slots.size { (i >= result.size) == (@reach is none and i > @pinned) }
+
+  if @is_fanned_out() { @slots } else { @slots.first_items(@pinned + 1) }
+}
+
 pub fn Pile.is_hovered(self, slot: Slot) -> Bool {
   is_over(@pointer, @shape, slot.offset, slot.end())
 }
@@ -78,15 +86,7 @@ pub fn Pile.hovered(self) -> Id? {
   @slots.first_where(slot => @is_hovered(slot))?.id
 }
 
-// Brings the pile up to date. While the pointer stays on the fan, nothing in it moves: a notice
-// that leaves leaves a hole, and one that arrives only fills a hole if the far end has no room.
-// That protects the button that the pointer is heading for as well as the one that it's on. A fan
-// that shows nothing, and has no place for the first in line, starts again at the edge. That can
-// put a notice under the pointer, but otherwise none would be shown.
-//
-// The front can expire in the very call that brings the pointer onto a closed pile, and a taller
-// one can cost a notice its pin. If that would move a notice that was drawn whole, the pile is held
-// as a fan is.
+// Brings the pile up to date: as an open fan if the pointer holds it, and otherwise afresh.
 pub fn Pile.arrange(
   edit self,
   now: MonotonicTime,
@@ -124,37 +124,85 @@ pub fn Pile.arrange(
 
   pins = pin_lasting(entries, shape)
   spread = spread_out(pins, entries, shape)
-  has_lapsed = @emptied_at is some(time) and now - time >= double_click_time
-  reach = @reach else far_end(@slots)
   proof moves_as_stated(self, spread, entries, shape)
-  is_held = if @is_fanned_out() {
-    not has_lapsed
-  } else {
-    is_over(pointer, @shape, 0, reach) and @would_move(spread.first_items(pins.size + 1), entries)
-  }
+  if pointer is some(point) and @is_held(now, spread, pins.size, entries, shape, point) {
+    @keep_open(now, spread, pins.size, entries, shape, point)
+    if entries.is_empty() or not @slots.is_empty() { return }
 
-  if is_held and pointer is some(point) and is_over(point, shape, 0, reach) {
-    // The slots are reused, since copying them would take a third of each call.
-    uncovered = @uncovered().size
-    var slots = @slots.take()
-    slots.truncate(uncovered)
-    prove slots == (old self).uncovered()
-    proof kept_stay_put(slots, entries, shape, point)
-    refresh(edit slots, entries, shape, point)
-    new_reach = take_in(edit slots, reach, spread, pins.size, entries, shape, point)
-    if entries.is_empty() or not slots.is_empty() {
-      emptied_at: MonotonicTime? = if slots.is_empty() { @emptied_at else now } else { none }
-      self = Pile { shape, pointer, slots, reach: new_reach, emptied_at }
-      return
-    }
-
+    // A fan that shows nothing, and has no place for the first in line, starts again at the edge.
+    // That can put a notice under the pointer, but otherwise none would be shown.
     prove (old self).has_to_start_again(entries, shape, point)
   }
 
   self = lay_afresh(spread, pins.size, entries, shape, pointer)
 }
 
-// Piles the slots up, unless the pointer would then be on them.
+// Whether the pointer holds what's drawn in place. It holds an open fan while it stays on it,
+// unless that has been empty for too long.
+//
+// It can hold a closed pile too. The front can expire in the very call that brings the pointer, and
+// a taller one can cost a notice its pin, which mustn't move a notice that was drawn whole.
+fn Pile.is_held(
+  self,
+  now: MonotonicTime,
+  spread: [Slot],
+  pinned: Size,
+  entries: [Entry],
+  shape: Shape,
+  point: Point,
+) -> Bool {
+  if not is_over(point, shape, 0, @end()) { return false }
+  if @is_fanned_out() { return not @has_lapsed(now) }
+  is_over(point, @shape, 0, @end()) and @would_move(spread.first_items(pinned + 1), entries)
+}
+
+// Returns how far the fan extends, or if there's none, the pins and the pile.
+fn Pile.end(self) -> Pixels { @reach else far_end(@slots) }
+
+fn Pile.has_lapsed(self, now: MonotonicTime) -> Bool {
+  @emptied_at is some(time) and now - time >= double_click_time
+}
+
+// Whether a live notice that's drawn whole lacks its slot among these.
+fn Pile.would_move(self, whole: [Slot], entries: [Entry]) -> Bool {
+  @uncovered().any(slot => not whole.has(slot) and entries.any(entry => entry.id == slot.id))
+}
+
+// Keeps what's drawn whole as an open fan, in which nothing moves: a notice that leaves leaves a
+// hole, and one that arrives only fills a hole if the far end has no room. That protects the button
+// that the pointer is heading for as well as the one that it's on.
+fn Pile.keep_open(
+  edit self,
+  now: MonotonicTime,
+  spread: [Slot],
+  pinned: Size,
+  entries: [Entry],
+  shape: Shape,
+  point: Point,
+) {
+  proved require is_fresh_fan(spread, entries, shape) and pinned == pins_of(entries, shape).size
+  proved require entries.all_distinct(entry => entry.id) and is_within(point, shape, @extent())
+
+  end = @end()
+  uncovered = @uncovered().size
+
+  // The slots are reused, since copying them would take a third of each call.
+  var slots = @slots.take()
+  slots.truncate(uncovered)
+  prove slots == (old self).uncovered()
+  proof kept_stay_put(slots, entries, shape, point)
+  refresh(edit slots, entries, shape, point)
+  reach = take_in(edit slots, end, spread, pinned, entries, shape, point)
+  emptied_at = empty_since(slots, @emptied_at, now)
+  self = Pile { shape, pointer: point, slots, reach, emptied_at }
+}
+
+// Returns when a fan with these slots was emptied. Later calls don't prolong its time.
+fn empty_since(slots: [Slot], earlier: MonotonicTime?, now: MonotonicTime) -> MonotonicTime? {
+  if slots.is_empty() { earlier else now } else { none }
+}
+
+// Piles a fresh fan up, unless the pointer would then be on it.
 fn lay_afresh(
   take spread: List<Slot>,
   pinned: Size,
@@ -178,17 +226,4 @@ fn lay_afresh(
   var slots = spread
   pile_up(edit slots, pinned, shape.peek)
   Pile { shape, pointer, slots, pinned }
-}
-
-// Returns the slots that are drawn whole: the pins and the pile's front, or all of a fan.
-pub fn Pile.uncovered(self) -> [Slot] {
-  claim @slots.starts_with(result)
-  claim every i in 0..@slots.size { (i >= result.size) == (@reach is none and i > @pinned) }
-
-  if @is_fanned_out() { @slots } else { @slots.first_items(@pinned + 1) }
-}
-
-// Whether a live notice that's drawn whole lacks its slot among these.
-fn Pile.would_move(self, whole: [Slot], entries: [Entry]) -> Bool {
-  @uncovered().any(slot => not whole.has(slot) and entries.any(entry => entry.id == slot.id))
 }
