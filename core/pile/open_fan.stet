@@ -30,8 +30,9 @@ fn refresh(edit slots: List<Slot>, entries: [Entry], shape: Shape, point: Point)
   slots.truncate(kept)
 }
 
-// Lets the notices that a fresh fan would show join an open one, in the order of the line, and
-// returns its new reach.
+// Lets the notices that a fresh fan would show join an open one, in the order of the line and while
+// there's room, and returns its new reach. This may go past max_shown, or a pointer that was left
+// on a full pile would keep urgent news away.
 fn take_in(
   edit slots: List<Slot>,
   reach: Pixels,
@@ -41,12 +42,14 @@ fn take_in(
   shape: Shape,
   point: Point,
 ) -> Pixels {
+  spec chosen = chosen_of(entries, shape)
+
   proved require is_fresh_fan(spread, entries, shape) and pinned == pins_of(entries, shape).size
   proved require entries.all_distinct(entry => entry.id) and slots.all_distinct(slot => slot.id)
   proved require are_apart(slots) and far_end(slots) <= reach and 0 <= point.y < reach
   claim slots.all_distinct(slot => slot.id) and are_apart(slots)
   claim result == reach_over(slots, reach) and only_adds(old slots, slots, entries)
-  claim have_joined(old slots, slots, reach, chosen_of(entries, shape), shape, point)
+  claim have_joined(old slots, slots, reach, chosen, shape, point)
   claim every slot in slots { (old slots).has(slot) or not is_under(point, shape, slot) }
   claim if (old slots).is_empty() and entries.first() is some(first) {
     slots.is_empty() == not has_place([], first.notice.height, shape, point)
@@ -64,52 +67,25 @@ fn take_in(
     if pinned == 0 { chosen_without_pins(spread, entries, shape) }
   }
 
-  prove entries_in(spread, searched) == chosen_of(entries, shape)
-  prove entries_in(spread, entries).first() == entries.first()
-  add_arrivals(edit slots, reach, spread, searched, shape, point)
-}
-
-// Adds those of a fresh fan that this one lacks, while there's room, and returns its new reach.
-// This may go past max_shown, or a pointer that was left on a full pile would keep urgent news
-// away.
-fn add_arrivals(
-  edit slots: List<Slot>,
-  reach: Pixels,
-  spread: [Slot],
-  entries: [Entry],
-  shape: Shape,
-  point: Point,
-) -> Pixels {
-  spec chosen = entries_in(spread, entries)
-
-  proved require chosen.all_distinct(entry => entry.id) and slots.all_distinct(slot => slot.id)
-  proved require are_apart(slots) and far_end(slots) <= reach and 0 <= point.y < reach
-  claim slots.all_distinct(slot => slot.id) and are_apart(slots)
-  claim result == reach_over(slots, reach)
-  claim only_adds(old slots, slots, chosen) and nobody_jumps(old slots, slots, chosen)
-  claim are_placed(old slots, slots, reach, chosen, shape, point)
-  claim every slot in slots { (old slots).has(slot) or not is_under(point, shape, slot) }
-  claim if (old slots).is_empty() and not slots.is_empty() {
-    chosen.first() is some(first) and has_place([], first.notice.height, shape, point)
-  }
-
-  claim if chosen.find_where(entry => not is_shown(slots, entry)) is some(first) {
-    not has_place(slots, chosen[first].notice.height, shape, point)
-  }
+  prove entries_in(spread, searched) == chosen
+  prove chosen.first() == entries.first()
+  prove chosen.all_distinct(entry => entry.id)
 
   var end = reach
-  spec var at = 0
-  for seen, entry in entries {
-    invariant at == entries_in(spread, entries[..seen]).size and 0 <= at <= chosen.size
+  for at, entry in searched {
+    // How many of the chosen are ahead of this entry.
+    spec ahead = entries_in(spread, searched[..at]).size
+
+    invariant 0 <= ahead <= chosen.size
     invariant slots.all_distinct(slot => slot.id) and are_apart(slots)
     invariant end == reach_over(slots, reach)
 
-    // The entries so far are shown, and each that had no slot got its best place.
-    invariant only_adds(old slots, slots, chosen[..at])
-    invariant every k in 0..at { is_shown(slots, chosen[k]) }
+    // Those are all shown, and each that had no slot got its best place.
+    invariant only_adds(old slots, slots, chosen[..ahead])
+    invariant every k in 0..ahead { is_shown(slots, chosen[k]) }
     invariant are_placed(old slots, slots, reach, chosen, shape, point)
 
-    // None of those is under the pointer.
+    // None of those places is under the pointer.
     invariant every slot in slots { (old slots).has(slot) or not is_under(point, shape, slot) }
 
     // The first to join an empty fan is the first in line.
@@ -118,9 +94,8 @@ fn add_arrivals(
     }
 
     // The others are skipped, and not filtered out, since a copy would take all the merged ids too.
-    proof is_next_chosen(spread, entries, seen)
+    proof is_next_chosen(spread, searched, at)
     if not spread.any(slot => slot.id == entry.id) { continue }
-    spec at += 1
     if slots.any(slot => slot.id == entry.id) { continue }
     slot = slot_after(end, entry, shape) else slot_in_hole(slots, entry, shape, point) else break
     end = max(end, slot.end())
@@ -129,11 +104,13 @@ fn add_arrivals(
     // This is the entry's best place, and it leaves those of the entries ahead as they were.
     prove is_place(slot.offset, [], entry.notice.height, shape, point)
     prove is_best_place(slot, slots, reach, shape, point)
-    proof joins_last(old slots, slots, chosen, at - 1, slot, index)
+    proof joins_last(old slots, slots, chosen, ahead, slot, index)
 
     slots.insert(index, slot)
   }
 
+  prove only_adds(old slots, slots, chosen) and nobody_jumps(old slots, slots, chosen)
+  prove nobody_is_left_out(slots, chosen, shape, point)
   end
 }
 
