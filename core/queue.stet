@@ -1,5 +1,6 @@
-// The notices that haven't ended, in the order in which they get to the front, and the endings that
-// the caller hasn't collected yet.
+// The line, which is the notices that haven't ended in order of their rank, and the endings that
+// the caller hasn't collected yet. The first in line may be pinned, so it's the pile that says
+// which notice is in front.
 
 part queue_rules, queue_lemmas
 
@@ -21,16 +22,39 @@ pub data Tally {
   merged: List<Id> = [],
 }
 
+// This is a binary search, since a notice can gather any number of ids, and a dismissal may look
+// through those of every notice. They're sorted because each post's id is higher than the last.
+fn Tally.has_merged(self, id: Id) -> Bool {
+  proved require are_ascending(@merged)
+  claim result == @merged.has(id)
+
+  @merged.get(@merged.partition_point(other => Int(other) < Int(id))) == id
+}
+
 pub data Entry {
   id: Id,
   notice: Notice,
   // This is none for a notice that doesn't expire.
   time_left: Delay?,
-  tally: Tally = Tally {},
+  tally: Tally,
   // What's left of the time that it had when it took its place in line. A merge or an update
   // starts its countdown again, but not this. It's unused for a notice that doesn't expire.
   turn_left: Duration,
 }
+
+// Makes an entry that's about to line up. Its turn is all the time that it has now.
+fn Entry.with_new_turn(
+  id: Id,
+  take notice: Notice,
+  time_left: Delay?,
+  take tally: Tally = Tally {},
+) -> Entry {
+  Entry { id, notice, time_left, tally, turn_left: time_left else 0s }
+}
+
+// A notice that's replaced no longer stands for its earlier posts: its count is 1 again, and their
+// ids don't dismiss it.
+fn Entry.mark_replaced(edit self) { @tally = Tally {} }
 
 pub type Queue {
   pub readonly pace: Pace,
@@ -59,7 +83,7 @@ pub type Queue {
     every id in entry.tally.merged { @was_merged(id, entry.id) }
   }
 
-  // Nothing is more important than the notice in front.
+  // Nothing is more important than the first in line.
   claim every entry in @entries {
     Int(entry.notice.importance) <= Int(@entries[0].notice.importance)
   }
@@ -75,13 +99,6 @@ pub type Queue {
         )
     }) and every id: Id { @has_expired(id) == (old self).has_expired(id) }
   }
-
-fn Tally.has(self, id: Id) -> Bool {
-  proved require are_ascending(@merged)
-  claim result == @merged.has(id)
-
-  @merged.get(@merged.partition_point(other => Int(other) < Int(id))) == id
-}
 
 pub fn Queue.new(pace: Pace = Pace {}) -> Queue { Queue { pace } }
 
@@ -113,12 +130,12 @@ pub fn Queue.post(edit self, take notice: Notice) -> Id {
   if @entries.find_where(entry => notice.merges_into(entry.notice)) is some(at) {
     @endings.push(Ending { id, notice, reason: :merged(@entries[at].id) })
     edit entry = @entries[at]
-    if notice.repeats(entry.notice) { entry.tally.count += 1 } else { entry.tally = Tally {} }
+    if notice.repeats(entry.notice) { entry.tally.count += 1 } else { entry.mark_replaced() }
     entry.tally.merged.push(id)
     @renew(at, notice)
   } else {
     time_left = notice.duration(@pace)
-    line_up(edit @entries, Entry { id, notice, time_left, turn_left: time_left else 0s })
+    line_up(edit @entries, Entry.with_new_turn(id, notice, time_left))
   }
 
   id
@@ -132,7 +149,7 @@ pub fn Queue.update(edit self, id: Id, take notice: Notice) -> Bool {
   claim every entry in @entries { entry.id == id or (old @entries).has(entry) }
 
   at = @position(id) else return false
-  if notice.text != @entries[at].notice.text { @entries[at].tally = Tally {} }
+  if notice.text != @entries[at].notice.text { @entries[at].mark_replaced() }
 
   // Measuring a notice again gives the user nothing new to read.
   if notice == Notice { ..@entries[at].notice, height: notice.height } {
@@ -152,7 +169,7 @@ pub fn Queue.dismiss(edit self, id: Id) -> Bool {
     not result and identical(self, old self)
   }
 
-  at = @position(id) else @entries.find_where(entry => entry.tally.has(id)) else return false
+  at = @position(id) else @entries.find_where(entry => entry.tally.has_merged(id)) else return false
   @end(at, :dismissed)
   true
 }
@@ -215,7 +232,7 @@ fn Queue.renew(edit self, at: Int, take notice: Notice) {
   has_had_turn = time_left is not none and @entries[at].turn_left <= 0s
   if has_had_turn or notice.rank() != @entries[at].notice.rank() {
     Entry { id, tally, .. } = @entries.remove(at)
-    line_up(edit @entries, Entry { id, notice, time_left, tally, turn_left: time_left else 0s })
+    line_up(edit @entries, Entry.with_new_turn(id, notice, time_left, tally))
   } else {
     @entries[at].notice = notice
     @entries[at].time_left = time_left
