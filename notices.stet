@@ -413,7 +413,7 @@ fn Stack.pass_time(edit self, now: MonotonicTime) {
     @is_arranged()
   }
 
-  proof queue.entries_are_live(@queue)
+  proof queue.none_in_line_has_expired(@queue)
   if now <= @now { return }
   if @being_read() is some(id) {
     spec before = @queue.entries

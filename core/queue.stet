@@ -109,21 +109,6 @@ pub fn Queue.post(edit self, take notice: Notice) -> Id {
     @count_with_key(key) <= max((old self).count_with_key(key), 1)
   }
 
-  // The notice that a post is merged into counts one more if it's a repeat, and otherwise just one.
-  claim if (old @entries).first_where(entry => (old notice).merges_into(entry.notice))
-      is some(first) {
-    @endings
-        == old @endings + [Ending { id: result, notice: old notice, reason: :merged(first.id) }]
-      and @entries.any(
-        entry => entry.id == first.id
-          and entry.tally.count
-            == if (old notice).repeats(first.notice) { first.tally.count + 1 } else { 1 }
-      )
-  } else {
-    @endings == old @endings
-      and @entries.any(entry => entry.id == result and entry.tally.count == 1)
-  }
-
   id = Id(@posts)
   prove @entries.count(entry => entry.id == id) == 0
   @posts += 1

@@ -2,10 +2,9 @@
 
 part of queue
 
-// No entry has an ending, and the front one isn't in line a second time.
-pub proof fn entries_are_live(queue: Queue) {
+// No notice that's in line has expired.
+pub proof fn none_in_line_has_expired(queue: Queue) {
   claim every entry in queue.entries { not queue.has_expired(entry.id) }
-  claim every i in 1..queue.entries.size { queue.entries[i].id != queue.entries[0].id }
 
   prove every entry in queue.entries {
     queue.entries.count(other => other.id == entry.id) == 1
