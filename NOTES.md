@@ -29,7 +29,7 @@ There are none.
 14. A change of buttons never moves or resizes a box in an open fan.
 15. A button is shown enabled only if its notice has that button now.
 16. Posting never adds a second live notice with the same key.
-17. A notice that comes under my resting pointer shows no enabled button until I move the pointer.
+17. A notice that comes under my resting pointer is disarmed: it shows no enabled button until I move the pointer.
 
 ## Other rules
 - One call expires at most one notice. The next one's countdown starts at that call, however late it
@@ -76,7 +76,7 @@ There are none.
 - Calls don't prolong an empty fan's 500 ms, and at exactly 500 ms it's over. Once a notice joins, it's
   an ordinary open fan, and if it empties again it has a new 500 ms.
 - A new shape doesn't move or trim an open fan, even if it changes `max_pinned`.
-- A notice that came under a resting pointer stays disabled until the pointer moves, even if a new shape
+- A disarmed notice stays so until the pointer moves, even if a new shape
   takes it out from under the pointer first. Leaving the window is a move.
 - Hiding the window doesn't make the stack forget where the pointer was.
 - A notice's own id always reaches it, however often it has been replaced.

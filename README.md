@@ -128,9 +128,9 @@ either, the notice keeps the buttons that it last showed, with any withdrawn one
 - The notice under the pointer never changes its buttons, so that Cancel can't turn into Delete just before
   a click. They wait until the pointer is off its box. A gap or another notice of the fan will do.
 
-**A resting pointer.** A closed pile that grows or widens, or one that starts again, can bring a notice under
-a pointer that hasn't moved. That notice shows all its buttons disabled until the pointer next moves, so that
-a click which was meant for the app can't press one. Reporting the same point again isn't a move. `act` still
+**Disarmed notices.** A closed pile that grows or widens, or one that starts again, can bring a notice under
+a pointer that hasn't moved. That notice is *disarmed* until the pointer next moves: its buttons are all
+disabled, so that a click which was meant for the app can't press one. Reporting the same point again isn't a move. `act` still
 succeeds, as for a keyboard shortcut, so it's up to you to ignore a click on a disabled button.
 
 **Double clicks.** A fan whose last notice ends stays open with its holes, so the next notice joins it
@@ -138,7 +138,7 @@ clear of the pointer, and a second click hits nothing. If none joins, it's over 
 as the pointer leaves it, and the next notice starts a new pile at the edge. Meanwhile it counts as fanned
 out, and needs no timer. A double click can still hit two notices in two ways:
 - If the fan shows nothing, and has no place for the first in line, the pile starts again at the edge,
-  even under the pointer. If the pointer is resting, the notice there has its buttons disabled until it moves.
+  even under the pointer. If the pointer is resting, the notice there is disarmed.
 - A finger that lifts between two taps has left the fan, so the pile closes up before the second tap. The
   same goes for a mouse that slips off the fan.
 
@@ -205,8 +205,8 @@ since whatever a call leaves in front is taken to be on the screen.
   anywhere on the fan, whatever happens to their buttons.
 - Each of those others has its latest buttons, in order, if it fits its box. One that's taller keeps the
   labels that it last showed.
-- A button is enabled exactly when its notice has that button now, and hasn't come under the pointer since
-  the call that last moved it.
+- A button is enabled exactly when its notice has that button now, and isn't disarmed. It's disarmed
+  exactly when it has come under the pointer since the call that last moved that.
 - Moving the pointer onto the pins or the pile moves no live notice that was drawn whole, and notices in a
   fan never overlap. The covered ones do move as it opens, even if the pointer is on one's strip.
 - The pile is fanned out whenever the pointer is on a notice or a gap between two, and never while it's

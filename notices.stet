@@ -35,7 +35,7 @@ pub type Point = pile.Point
 
 // In an open fan, a notice keeps the buttons that it last showed while it's under the pointer or
 // taller than its box. One of those is disabled if the notice has withdrawn it. All are disabled on
-// a notice that has come under a resting pointer, until the pointer moves.
+// a notice that's disarmed: one that has come under the pointer since that last moved.
 pub data Button { label: Text, is_enabled: Bool }
 
 // A notice to draw. Its box is as wide as the pile, and starts `offset` from the pile's edge.
@@ -169,7 +169,7 @@ pub fn Stack.post(edit self, now: MonotonicTime, take posted: Notice) -> ignorab
 
   @pass_time(now)
   id = @queue.post(posted)
-  @arrange()
+  @arrange_and_disarm()
   id
 }
 
@@ -191,7 +191,7 @@ pub fn Stack.update(edit self, now: MonotonicTime, id: Id, take updated: Notice)
 
   @pass_time(now)
   is_live = @queue.update(id, updated)
-  @arrange()
+  @arrange_and_disarm()
   is_live
 }
 
@@ -209,7 +209,7 @@ pub fn Stack.dismiss(edit self, now: MonotonicTime, id: Id) -> ignorable Bool {
 
   @pass_time(now)
   has_ended = @queue.dismiss(id)
-  @arrange()
+  @arrange_and_disarm()
   has_ended
 }
 
@@ -229,7 +229,7 @@ pub fn Stack.act(edit self, now: MonotonicTime, id: Id, label: Str) -> ignorable
 
   @pass_time(now)
   has_ended = @queue.act(id, label)
-  @arrange()
+  @arrange_and_disarm()
   has_ended
 }
 
@@ -238,11 +238,11 @@ pub fn Stack.advance(edit self, now: MonotonicTime) {
   claim @now == max(old @now, now)
 
   @pass_time(now)
-  @arrange()
+  @arrange_and_disarm()
 }
 
 // Says where the pointer is, or with none, that it has left the window or a finger has lifted.
-// Reporting the same point again isn't a move, so it enables no button.
+// Reporting the same point again isn't a move, so a notice that's disarmed stays so.
 pub fn Stack.move_pointer(edit self, now: MonotonicTime, pointer: Point?) {
   claim @now == max(old @now, now) and @pile.pointer == pointer
   claim if (old self).is_arranged() { keeps_pins_and_front(old self, self) }
@@ -253,7 +253,7 @@ pub fn Stack.move_pointer(edit self, now: MonotonicTime, pointer: Point?) {
   }
 
   @pass_time(now)
-  @arrange_for(@pile.shape, pointer)
+  @arrange_and_disarm_for(@pile.shape, pointer)
 }
 
 // Says whether the user can see the window. No countdown runs while they can't.
@@ -262,7 +262,7 @@ pub fn Stack.set_visible(edit self, now: MonotonicTime, is_visible: Bool) {
 
   @pass_time(now)
   @is_visible = is_visible
-  @arrange()
+  @arrange_and_disarm()
 }
 
 // Changes the pile's measurements, as when the window is resized.
@@ -270,7 +270,7 @@ pub fn Stack.set_shape(edit self, now: MonotonicTime, shape: Shape) {
   claim @now == max(old @now, now) and @pile.shape == shape
 
   @pass_time(now)
-  @arrange_for(shape, @pile.pointer)
+  @arrange_and_disarm_for(shape, @pile.pointer)
 }
 
 // Returns the notices to draw, nearest the edge first. Paint them in reverse, so that the front one
@@ -432,11 +432,11 @@ fn Stack.pass_time(edit self, now: MonotonicTime) {
   @now = now
 }
 
-fn Stack.arrange(edit self) { @arrange_for(@pile.shape, @pile.pointer) }
+fn Stack.arrange_and_disarm(edit self) { @arrange_and_disarm_for(@pile.shape, @pile.pointer) }
 
-// Brings the pile up to date. If that puts a notice under a resting pointer, the user wasn't aiming
-// at it, so its buttons mustn't catch their click.
-fn Stack.arrange_for(edit self, shape: Shape, pointer: Point?) {
+// Brings the pile up to date, and disarms any notice that this puts under a resting pointer. The
+// user wasn't aiming at it, so its buttons mustn't catch their click.
+fn Stack.arrange_and_disarm_for(edit self, shape: Shape, pointer: Point?) {
   claim disarms_until_moved(old self, self) and holds_aim(old self, self)
 
   has_moved = pointer != @pile.pointer

@@ -19,7 +19,7 @@ data Card {
   read_on_ticket: Duration = 0s,
   was_hovered: Bool = false,
   // Whether it has come under the pointer since that last moved.
-  has_crept_in: Bool = false,
+  is_disarmed: Bool = false,
 }
 
 data Frame { id: Id, offset: Int, height: Int, buttons: List<Text>, is_covered: Bool = false }
@@ -273,8 +273,8 @@ fn Model.watch_pointer(edit self, has_moved: Bool) {
   hovered = @frames.filter(frame => @is_pointing(frame.offset, frame.end()))
   for edit card in @cards {
     is_hovered = hovered.any(frame => frame.id == card.id)
-    if is_hovered and not card.was_hovered { card.has_crept_in = true }
-    if has_moved { card.has_crept_in = false }
+    if is_hovered and not card.was_hovered { card.is_disarmed = true }
+    if has_moved { card.is_disarmed = false }
     card.was_hovered = is_hovered
   }
 }
@@ -291,7 +291,7 @@ fn Model.placement(self, frame: Frame) -> Placement {
     is_hovered: @is_pointing(frame.offset, frame.end()),
     buttons: frame.buttons.map(label => Button {
       label,
-      is_enabled: card.notice.buttons.has(label) and not card.has_crept_in,
+      is_enabled: card.notice.buttons.has(label) and not card.is_disarmed,
     }),
     time_left: @time_left(card),
   }

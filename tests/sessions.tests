@@ -44,7 +44,7 @@ type Watcher {
   // The time of the latest step that began with a notice on show.
   last_shown: Duration = 0s,
   // The notices that have come under the pointer since it last moved.
-  crept_in: Set<Id> = Set(),
+  disarmed: Set<Id> = Set(),
 }
 
 fn Watcher.is_under_pointer(self, placed: Placement) -> Bool {
@@ -165,10 +165,10 @@ fn Watcher.perform(edit self, now: MonotonicTime, action: Action) {
   }
 }
 
-fn Watcher.note_creeping(edit self, before: [Placement]) {
+fn Watcher.note_disarming(edit self, before: [Placement]) {
   for placed in @stack.placements() {
     was_hovered = before.any(earlier => earlier.id == placed.id and earlier.is_hovered)
-    if @is_under_pointer(placed) and not was_hovered { @crept_in.add(placed.id) }
+    if @is_under_pointer(placed) and not was_hovered { @disarmed.add(placed.id) }
   }
 }
 
@@ -183,7 +183,7 @@ fn Watcher.check_books(edit self) {
     expect placed.time_left == live.time_left()
     for button in placed.buttons {
       expect button.is_enabled
-        == (live.notice.buttons.has(button.label) and not @crept_in.has(placed.id))
+        == (live.notice.buttons.has(button.label) and not @disarmed.has(placed.id))
     }
   }
 }
@@ -296,7 +296,7 @@ fn Watcher.play(edit self, step: Step) {
   now = at(@now + delay)
   @wait(delay)
   @perform(now, step.action)
-  if @pointer == pointer { @note_creeping(before) } else { @crept_in.clear() }
+  if @pointer == pointer { @note_disarming(before) } else { @disarmed.clear() }
   @check_books()
   @check_layout()
   @check_arrivals(before)

@@ -1,4 +1,5 @@
-// A notice that comes under a resting pointer mustn't catch a click that was meant for the app.
+// A notice that comes under a resting pointer is disarmed: its buttons are disabled, so that they
+// can't catch a click that was meant for the app.
 import notices { Id, Notice, Shape, Stack }
 import ./helpers { aim, at, endings, faces, hovered }
 
@@ -14,7 +15,7 @@ fn after_arrival() -> (Stack, Id) {
   (stack, id)
 }
 
-test "a notice that comes under a resting pointer has its buttons disabled until that moves" {
+test "a notice that comes under a resting pointer is disarmed until that moves" {
   var (stack, _) = after_arrival()
   expect hovered(stack) == "Disk full"
   expect faces(stack) == "Disk full 0..64 (Delete), Saved 72..112 [Open]"
@@ -24,7 +25,7 @@ test "a notice that comes under a resting pointer has its buttons disabled until
   expect faces(stack) == "Disk full 0..64 [Delete], Saved 72..112 [Open]"
 }
 
-test "a pile that starts again under the pointer has a disabled button, which a shortcut can press" {
+test "a pile that starts again under the pointer is disarmed, but a shortcut still works" {
   var stack = Stack.new(Shape { max_height: 100 })
   a = stack.post(at(0s), Notice { text: "A", height: 64, buttons: ["Undo"] })
   stack.move_pointer(at(0s), aim(30))
@@ -35,7 +36,7 @@ test "a pile that starts again under the pointer has a disabled button, which a 
   expect endings(edit stack) == [(a, :acted("Undo")), (b, :acted("Undo"))]
 }
 
-test "an expiry that brings a taller notice under the pointer leaves its buttons disabled" {
+test "an expiry that brings a taller notice under the pointer disarms it" {
   var stack = Stack.new()
   stack.post(at(0s), saved)
   stack.post(at(0s), Notice { ..disk_full, importance: :normal })
@@ -44,7 +45,7 @@ test "an expiry that brings a taller notice under the pointer leaves its buttons
   expect faces(stack) == "Disk full 0..64 (Delete)"
 }
 
-test "no repeat, update or hiding enables the buttons" {
+test "no repeat, update or hiding enables a disarmed notice's buttons" {
   var (stack, id) = after_arrival()
   stack.post(at(1s), disk_full)
   expect stack.update(at(2s), id, Notice { ..disk_full, text: "No room" })
@@ -53,7 +54,7 @@ test "no repeat, update or hiding enables the buttons" {
   expect faces(stack) == "No room 0..64 (Delete), Saved 72..112 [Open]"
 }
 
-test "each notice that a new shape brings under the pointer stays disabled, even once it's clear" {
+test "each notice that a new shape brings under the pointer stays disarmed, even once it's clear" {
   var (stack, id) = after_arrival()
   stack.set_shape(at(0s), Shape { width: 100 })
   expect hovered(stack) is none and faces(stack) == "Disk full 0..64 (Delete), Saved 8..72"
