@@ -1,6 +1,6 @@
 // In an open fan, new buttons show as promptly as new text.
 import notices { Id, Notice, Shape, Stack }
-import ./helpers { aim, at, endings, faces, news, upload }
+import ./helpers { aim, at, endings, faces, news, undoable, upload }
 
 const failed = Notice {
   text: "Failed",
@@ -64,7 +64,7 @@ test "a notice of the pile gets its new button, and keeps its place in line" {
   var stack = Stack.new()
   ids = ["A", "B", "C"].map(text => stack.post(at(0s), news(text)))
   stack.move_pointer(at(0s), aim(20))
-  expect stack.update(at(1s), ids[1], Notice { ..news("B"), buttons: ["Undo"] })
+  expect stack.update(at(1s), ids[1], undoable("B"))
   expect faces(stack) == "A 0..40, B 48..88 [Undo], C 96..136"
   expect stack.placements()[1].time_left == 5300ms
   stack.move_pointer(at(5s), none)
@@ -78,7 +78,7 @@ test "a notice that joined the fan later gets its new buttons" {
   stack.move_pointer(at(0s), aim(20))
   up_a = stack.post(at(0s), upload("Up a"))
   expect faces(stack) == "Saved 0..40, Up a 48..112 [Cancel]"
-  halfway = Notice { ..upload("Up a"), progress: 50, buttons: ["Pause", "Cancel"] }
+  halfway = Notice { ..upload("Up a", 50), buttons: ["Pause", "Cancel"] }
   expect stack.update(at(0s), up_a, halfway)
   expect faces(stack) == "Saved 0..40, Up a 48..112 [Pause] [Cancel]"
 }

@@ -1,8 +1,6 @@
 // A fan whose last notice has ended, where the second click of a double click is still to come.
 import notices { Notice, Shape, Stack }
-import ./helpers { aim, at, hovered, offsets }
-
-const uploading = Notice { text: "Uploading", height: 64, buttons: ["Cancel"], progress: 0 }
+import ./helpers { aim, at, hovered, offsets, undoable, upload }
 
 // Retry has been clicked on the only notice, at 1 s.
 fn after_retry(shape: Shape = Shape {}) -> Stack {
@@ -15,7 +13,7 @@ fn after_retry(shape: Shape = Shape {}) -> Stack {
 
 test "what a click on the only notice posts appears beyond its hole" {
   var stack = after_retry()
-  stack.post(at(1s), uploading)
+  stack.post(at(1s), upload("Uploading"))
   expect offsets(stack) == [("Uploading", 72)] and hovered(stack) is none
   stack.advance(at(5s))
   expect offsets(stack) == [("Uploading", 72)]
@@ -29,11 +27,11 @@ test "an empty fan is over after exactly 500 ms, whatever calls come in between"
   expect stack.is_fanned_out() and stack.placements().is_empty() and stack.next_expiry() is none
 
   var in_time = copy stack
-  in_time.post(at(each(1499ms, 1500ms - 1us)), uploading)
+  in_time.post(at(each(1499ms, 1500ms - 1us)), upload("Uploading"))
   expect offsets(in_time) == [("Uploading", 72)]
 
   var too_late = copy stack
-  too_late.post(at(1500ms), uploading)
+  too_late.post(at(1500ms), upload("Uploading"))
   expect offsets(too_late) == [("Uploading", 0)] and hovered(too_late) == "Uploading"
 
   stack.advance(at(1500ms))
@@ -44,14 +42,14 @@ test "an empty fan is over as soon as the pointer leaves it" {
   var stack = after_retry()
   stack.move_pointer(at(1100ms), each(none, aim(64)))
   expect not stack.is_fanned_out()
-  stack.post(at(1200ms), uploading)
+  stack.post(at(1200ms), upload("Uploading"))
   expect offsets(stack) == [("Uploading", 0)]
 }
 
 test "a notice that was waiting joins beyond the hole of the last one shown" {
   var stack = Stack.new(Shape { max_shown: 1 })
-  first = stack.post(at(0s), Notice { text: "Deleted a", height: 40, buttons: ["Undo"] })
-  stack.post(at(0s), Notice { text: "Deleted b", height: 40, buttons: ["Undo"] })
+  first = stack.post(at(0s), undoable("Deleted a"))
+  stack.post(at(0s), undoable("Deleted b"))
   stack.move_pointer(at(0s), aim(20))
   stack.act(at(1s), first, "Undo")
   expect offsets(stack) == [("Deleted b", 48)] and hovered(stack) is none
@@ -60,8 +58,8 @@ test "a notice that was waiting joins beyond the hole of the last one shown" {
 
 test "a fan that empties again has a new 500 ms" {
   var stack = after_retry()
-  upload = stack.post(at(1100ms), uploading)
-  stack.dismiss(at(1400ms), upload)
+  id = stack.post(at(1100ms), upload("Uploading"))
+  stack.dismiss(at(1400ms), id)
   stack.advance(at(1899ms))
   expect stack.is_fanned_out()
   stack.advance(at(1900ms))
@@ -70,29 +68,29 @@ test "a fan that empties again has a new 500 ms" {
 
 test "an empty fan with no room at its far end takes a notice in beside the pointer" {
   var stack = after_retry(Shape { max_height: 123 })
-  stack.post(at(1s), uploading)
+  stack.post(at(1s), upload("Uploading"))
   expect offsets(stack) == [("Uploading", 59)]
 }
 
 test "the pile starts again if an empty fan has no place for the first in line" {
   var stack = after_retry(Shape { max_height: each(100, 122) })
-  stack.post(at(1s), uploading)
+  stack.post(at(1s), upload("Uploading"))
   expect offsets(stack) == [("Uploading", 0)] and hovered(stack) == "Uploading"
 }
 
 test "a click that's reported late has its 500 ms from the latest time given" {
   var stack = after_retry()
-  upload = stack.post(at(1s), uploading)
+  id = stack.post(at(1s), upload("Uploading"))
   stack.advance(at(3s))
-  stack.act(at(2s), upload, "Cancel")
-  stack.post(at(3499ms), uploading)
+  stack.act(at(2s), id, "Cancel")
+  stack.post(at(3499ms), upload("Uploading"))
   expect offsets(stack) == [("Uploading", 144)]
 }
 
 test "a finger that lifts between two taps ends the empty fan" {
   var stack = after_retry()
   stack.move_pointer(at(1s), none)
-  stack.post(at(1s), uploading)
+  stack.post(at(1s), upload("Uploading"))
   stack.move_pointer(at(1100ms), aim(50))
   expect offsets(stack) == [("Uploading", 0)] and hovered(stack) == "Uploading"
 }

@@ -1,10 +1,10 @@
 import notices { Id, Notice, Point, Shape, Stack }
-import ./helpers { aim, at, boxes, endings, faces, hovered, news, plain, point, undoable }
+import ./helpers { aim, at, boxes, endings, faces, four_seconds, hovered, news, undoable }
 
 fn post_three(edit stack: Stack) -> (Id, Id, Id) {
-  a = stack.post(at(0s), plain("a"))
-  b = stack.post(at(0s), Notice { ..plain("b"), height: 60, buttons: ["Retry"] })
-  (a, b, stack.post(at(0s), plain("c")))
+  a = stack.post(at(0s), four_seconds("a"))
+  b = stack.post(at(0s), Notice { ..four_seconds("b"), height: 60, buttons: ["Retry"] })
+  (a, b, stack.post(at(0s), four_seconds("c")))
 }
 
 test "the pile fans out under the pointer, and the front notice stays where it was" {
@@ -36,20 +36,17 @@ test "the space between the front and a strip that stands apart opens the fan" {
 test "a fan and its arrivals are spaced by the caller's gap" {
   gap = each(0, 3, 20)
   var stack = Stack.new(Shape { gap })
-  a = stack.post(at(0s), plain("a"))
-  b = stack.post(at(0s), plain("b"))
-  stack.move_pointer(at(0s), point(10))
-  c = stack.post(at(1s), plain("c"))
+  a = stack.post(at(0s), four_seconds("a"))
+  b = stack.post(at(0s), four_seconds("b"))
+  stack.move_pointer(at(0s), aim(10))
+  c = stack.post(at(1s), four_seconds("c"))
   expect boxes(stack) == [(a, 0, 40), (b, 40 + gap, 40), (c, 80 + 2 * gap, 40)]
 }
 
 test "a pointer that's just beside the pile doesn't open it" {
   var stack = Stack.new()
   _ = post_three(edit stack)
-  stack.move_pointer(
-    at(0s),
-    each(point(-1), point(56), Point { x: -1, y: 0 }, Point { x: 360, y: 0 }),
-  )
+  stack.move_pointer(at(0s), each(aim(-1), aim(56), Point { x: -1, y: 0 }, Point { x: 360, y: 0 }))
   expect not stack.is_fanned_out()
 }
 
@@ -57,19 +54,19 @@ test "the fan stays open across its gaps, and closes past its end" {
   var stack = Stack.new()
   (a, b, c) = post_three(edit stack)
   for y in 0..156 {
-    stack.move_pointer(at(0s), point(y))
+    stack.move_pointer(at(0s), aim(y))
     expect stack.is_fanned_out()
   }
 
   expect stack.placements().map(placed => placed.is_hovered) == [false, false, true]
-  stack.move_pointer(at(0s), point(156))
+  stack.move_pointer(at(0s), aim(156))
   expect boxes(stack) == [(a, 0, 40), (b, 8, 40), (c, 16, 40)]
 }
 
 test "time on the pile doesn't count, though no call came during it" {
   var stack = Stack.new()
   _ = post_three(edit stack)
-  stack.move_pointer(at(1s), point(10))
+  stack.move_pointer(at(1s), aim(10))
   expect stack.next_expiry() is none
   stack.move_pointer(at(1h), none)
   expect endings(edit stack).is_empty() and stack.next_expiry() == at(1h + 3s)
@@ -77,19 +74,19 @@ test "time on the pile doesn't count, though no call came during it" {
 
 test "a notice that appears under a resting pointer is hovered" {
   var stack = Stack.new()
-  stack.move_pointer(at(0s), point(10))
+  stack.move_pointer(at(0s), aim(10))
   expect not stack.is_fanned_out()
-  stack.post(at(1s), plain("a"))
+  stack.post(at(1s), four_seconds("a"))
   expect stack.placements()[0].is_hovered and stack.next_expiry() is none
 }
 
 test "the hovered notice stays put while others leave and arrive" {
   var stack = Stack.new()
   (a, b, c) = post_three(edit stack)
-  stack.move_pointer(at(0s), point(10))
-  stack.move_pointer(at(0s), point(100))
+  stack.move_pointer(at(0s), aim(10))
+  stack.move_pointer(at(0s), aim(100))
   stack.dismiss(at(1s), a)
-  urgent = stack.post(at(2s), Notice { ..plain("d"), importance: :urgent })
+  urgent = stack.post(at(2s), Notice { ..four_seconds("d"), importance: :urgent })
   expect boxes(stack) == [(b, 48, 60), (c, 116, 40), (urgent, 164, 40)]
   stack.move_pointer(at(3s), none)
   expect boxes(stack) == [(urgent, 0, 40), (b, 8, 40), (c, 16, 40)]
@@ -98,9 +95,9 @@ test "the hovered notice stays put while others leave and arrive" {
 test "nothing slides under the pointer after a click" {
   var stack = Stack.new()
   (a, b, c) = post_three(edit stack)
-  waiting = stack.post(at(0s), plain("d"))
-  stack.move_pointer(at(0s), point(10))
-  stack.move_pointer(at(0s), point(130))
+  waiting = stack.post(at(0s), four_seconds("d"))
+  stack.move_pointer(at(0s), aim(10))
+  stack.move_pointer(at(0s), aim(130))
   stack.dismiss(at(1s), c)
   expect boxes(stack) == [(a, 0, 40), (b, 48, 60), (waiting, 164, 40)]
   expect stack.placements().all(placed => not placed.is_hovered)
@@ -109,9 +106,9 @@ test "nothing slides under the pointer after a click" {
 test "a pointer that's left on a full pile doesn't keep urgent news away" {
   var stack = Stack.new()
   (a, b, c) = post_three(edit stack)
-  stack.move_pointer(at(0s), point(10))
-  stack.post(at(1s), plain("can wait"))
-  urgent = stack.post(at(2s), Notice { ..plain("d"), importance: :urgent })
+  stack.move_pointer(at(0s), aim(10))
+  stack.post(at(1s), four_seconds("can wait"))
+  urgent = stack.post(at(2s), Notice { ..four_seconds("d"), importance: :urgent })
   expect boxes(stack) == [(a, 0, 40), (b, 48, 60), (c, 116, 40), (urgent, 164, 40)]
   expect stack.waiting_count() == 1
 }
@@ -119,8 +116,8 @@ test "a pointer that's left on a full pile doesn't keep urgent news away" {
 test "an arrival that the fan has no room for waits until the pointer leaves" {
   var stack = Stack.new(Shape { max_height: 203 })
   _ = post_three(edit stack)
-  stack.move_pointer(at(0s), point(10))
-  urgent = stack.post(at(1s), Notice { ..plain("d"), importance: :urgent })
+  stack.move_pointer(at(0s), aim(10))
+  urgent = stack.post(at(1s), Notice { ..four_seconds("d"), importance: :urgent })
   expect stack.placements().size == 3 and stack.waiting_count() == 1
   stack.move_pointer(at(2s), none)
   expect stack.placements()[0].id == urgent
@@ -129,14 +126,14 @@ test "an arrival that the fan has no room for waits until the pointer leaves" {
 test "in an open fan, a small arrival waits behind one that doesn't fit" {
   var stack = Stack.new(Shape { max_height: 200 })
   (a, b, c) = post_three(edit stack)
-  stack.move_pointer(at(0s), point(10))
+  stack.move_pointer(at(0s), aim(10))
   stack.dismiss(at(1s), b)
   stack.dismiss(at(1s), c)
-  stack.move_pointer(at(1s), point(100))
+  stack.move_pointer(at(1s), aim(100))
 
   // A closed pile would show both, but beside the pointer there's only room for the small one.
-  tall = stack.post(at(2s), Notice { ..plain("tall"), height: 92 })
-  small = stack.post(at(2s), Notice { ..plain("small"), height: 10 })
+  tall = stack.post(at(2s), Notice { ..four_seconds("tall"), height: 92 })
+  small = stack.post(at(2s), Notice { ..four_seconds("small"), height: 10 })
   expect boxes(stack) == [(a, 0, 40)] and stack.waiting_count() == 2
   stack.dismiss(at(3s), tall)
   expect boxes(stack) == [(a, 0, 40), (small, 164, 10)]
@@ -145,7 +142,7 @@ test "in an open fan, a small arrival waits behind one that doesn't fit" {
 test "notices that join an open fan together keep their order" {
   var stack = Stack.new(Shape { max_shown: 1 })
   (a, b, c) = post_three(edit stack)
-  stack.move_pointer(at(0s), point(10))
+  stack.move_pointer(at(0s), aim(10))
   stack.set_shape(at(1s), Shape { max_shown: 3, gap: 2 })
   expect boxes(stack) == [(a, 0, 40), (b, 42, 60), (c, 104, 40)]
 }
@@ -164,9 +161,9 @@ test "a smaller shape doesn't trim an open fan, and applies once the pointer lea
 
 test "an emptied fan with no place for the next notice starts again at the edge" {
   var stack = Stack.new(Shape { max_shown: 1, max_height: 40 })
-  a = stack.post(at(0s), plain("a"))
-  b = stack.post(at(0s), plain("b"))
-  stack.move_pointer(at(0s), point(10))
+  a = stack.post(at(0s), four_seconds("a"))
+  b = stack.post(at(0s), four_seconds("b"))
+  stack.move_pointer(at(0s), aim(10))
   stack.dismiss(at(1s), a)
   expect boxes(stack) == [(b, 0, 40)]
   stack.dismiss(at(2s), b)

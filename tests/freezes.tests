@@ -1,12 +1,10 @@
 // After a freeze, README.md has callers give the queued events the time at which drawing resumes.
-import notices { Notice, Point, Stack }
-import ./helpers { at, endings }
+import notices { Point, Stack }
+import ./helpers { at, endings, undoable }
 
 test "mouse moves that queued up in a freeze expire only the notice that was in front" {
   var stack = Stack.new()
-  ids = ["a", "b", "c", "d", "e"].map(name => {
-    stack.post(at(0s), Notice { text: "Deleted {name}", height: 40, buttons: ["Undo"] })
-  })
+  ids = ["a", "b", "c", "d", "e"].map(name => { stack.post(at(0s), undoable("Deleted {name}")) })
 
   for y in 0..1875 { stack.move_pointer(at(30s), Point { x: 900, y }) }
   stack.advance(at(30s))

@@ -1,24 +1,23 @@
-import notices { Id, Notice, Point, Reason, Stack }
+// The times, places and notices that the tests share, and their views of a stack.
+import notices { Id, Notice, Percent, Point, Reason, Stack }
 
 pub fn at(time: Duration) -> MonotonicTime { MonotonicTime.distant_past() + 1h + time }
-
-// A place on the pile's center line.
-pub fn point(y: Int) -> Point { Point { x: 180, y } }
 
 // A place toward the pile's right side, where the buttons are.
 pub fn aim(y: Int) -> Point { Point { x: 300, y } }
 
-// A notice that expires after four seconds of reading.
-pub fn plain(text: Str) -> Notice { Notice { text, height: 40, lifetime: :exactly(4s) } }
+// A notice that expires after four seconds of reading, whatever it says.
+pub fn four_seconds(text: Str) -> Notice { Notice { text, height: 40, lifetime: :exactly(4s) } }
 
+// A notice that expires after its reading time, which is 2 s plus 60 ms a character by default.
 pub fn news(text: Str) -> Notice { Notice { text, height: 40 } }
 
 pub fn undoable(text: Str) -> Notice { Notice { text, height: 40, buttons: ["Undo"] } }
 
 pub fn lasting(text: Str) -> Notice { Notice { text, height: 40, lifetime: :until_dismissed } }
 
-pub fn upload(text: Str) -> Notice {
-  Notice { text, height: 64, buttons: ["Cancel"], progress: 0 }
+pub fn upload(text: Str, progress: Percent = 0) -> Notice {
+  Notice { text, height: 64, buttons: ["Cancel"], progress }
 }
 
 pub fn endings(edit stack: Stack) -> List<(Id, Reason)> {

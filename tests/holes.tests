@@ -1,18 +1,16 @@
 // Where a notice joins an open fan that has no room at its far end.
 import notices { Notice, Shape, Stack }
-import ./helpers { aim, at, hovered, offsets }
-
-fn short(text: Str) -> Notice { Notice { text, height: 40 } }
+import ./helpers { aim, at, hovered, news, offsets }
 
 const disk_full = Notice { text: "Disk full", height: 40, importance: :urgent }
 
 // The pointer rests on "A" while eleven others come and go.
 fn fan_of_holes() -> Stack {
   var stack = Stack.new()
-  stack.post(at(0s), short("A"))
+  stack.post(at(0s), news("A"))
   stack.move_pointer(at(0s), aim(20))
   for i in 1..=11 {
-    id = stack.post(at(0s), short("Saved {i}"))
+    id = stack.post(at(0s), news("Saved {i}"))
     expect offsets(stack) == [("A", 0), ("Saved {i}", 48 * i)]
     stack.dismiss(at(0s), id)
   }
@@ -35,7 +33,7 @@ test "a notice that fills a hole keeps clear of the pointer" {
 
 test "a waiting notice joins as soon as the pointer is out of its way" {
   var stack = Stack.new(Shape { max_height: 136 })
-  ids = ["A", "B", "C", "D"].map(text => stack.post(at(0s), short(text)))
+  ids = ["A", "B", "C", "D"].map(text => stack.post(at(0s), news(text)))
   stack.move_pointer(at(0s), aim(20))
   stack.dismiss(at(1s), ids[0])
   expect offsets(stack) == [("B", 48), ("C", 96)] and stack.waiting_count() == 1
@@ -66,9 +64,9 @@ test "a fan grows to cover a notice that starts in a hole and ends past it" {
 test "notices that join together choose in the order of the line, and each tries the far end" {
   var stack = fan_of_holes()
   stack.set_shape(at(1s), Shape { max_shown: 1 })
-  stack.post(at(1s), short("B"))
+  stack.post(at(1s), news("B"))
   stack.post(at(1s), Notice { text: "Thin", height: 24 })
-  stack.post(at(1s), short("C"))
+  stack.post(at(1s), news("C"))
   stack.set_shape(at(2s), Shape { max_shown: 4 })
   expect offsets(stack) == [("A", 0), ("B", 48), ("C", 96), ("Thin", 576)]
 }

@@ -1,7 +1,7 @@
 // Whoever posted a repeat can withdraw the notice by the id that they were given.
 import notices { Id, Notice, Stack }
 import ./generated { notice_from }
-import ./helpers { at, endings, lasting, plain, tallies }
+import ./helpers { at, endings, four_seconds, lasting, tallies }
 
 fn post_thrice(edit stack: Stack, notice: Notice) -> List<Id> {
   List.filled_by(3, _ => stack.post(at(0s), notice))
@@ -28,18 +28,18 @@ test "a merged id can't update its notice, or press its button" {
 
 test "a merged id follows its notice to the back of the line" {
   var stack = Stack.new()
-  ids = post_thrice(edit stack, plain("Saved"))
-  other = stack.post(at(0s), plain("Other"))
-  for second in [3s, 5s] { stack.post(at(second), plain("Saved")) }
+  ids = post_thrice(edit stack, four_seconds("Saved"))
+  other = stack.post(at(0s), four_seconds("Other"))
+  for second in [3s, 5s] { stack.post(at(second), four_seconds("Saved")) }
   expect tallies(stack) == [(other, "Other", 1), (ids[0], "Saved", 5)]
   expect stack.dismiss(at(5s), ids[1]) and tallies(stack) == [(other, "Other", 1)]
 }
 
 test "a merged id doesn't reach a later notice like the one that has expired" {
   var stack = Stack.new()
-  ids = post_thrice(edit stack, plain("Saved"))
+  ids = post_thrice(edit stack, four_seconds("Saved"))
   expect not stack.dismiss(at(4s), ids[1])
-  later = post_thrice(edit stack, plain("Saved"))
+  later = post_thrice(edit stack, four_seconds("Saved"))
   expect not stack.dismiss(at(4s), ids[2]) and tallies(stack) == [(later[0], "Saved", 3)]
 }
 

@@ -1,11 +1,11 @@
 import notices { Notice, Shape, Stack }
-import ./helpers { at, boxes, endings, faces, plain, undoable }
+import ./helpers { at, boxes, endings, faces, four_seconds, undoable }
 
 test "covered notices peek out behind the front one, at its height and without buttons" {
   var stack = Stack.new()
-  a = stack.post(at(0s), Notice { ..plain("a"), buttons: ["Undo"] })
-  b = stack.post(at(0s), Notice { ..plain("b"), height: 90, buttons: ["Retry"] })
-  c = stack.post(at(0s), Notice { ..plain("c"), height: 5 })
+  a = stack.post(at(0s), Notice { ..four_seconds("a"), buttons: ["Undo"] })
+  b = stack.post(at(0s), Notice { ..four_seconds("b"), height: 90, buttons: ["Retry"] })
+  c = stack.post(at(0s), Notice { ..four_seconds("c"), height: 5 })
   expect boxes(stack) == [(a, 0, 40), (b, 8, 40), (c, 13, 40)]
   expect stack.placements().map(placed => placed.is_covered) == [false, true, true]
   expect stack.placements().map(placed => placed.buttons.size) == [1, 0, 0]
@@ -14,16 +14,16 @@ test "covered notices peek out behind the front one, at its height and without b
 test "covered notices stick out by the caller's peek" {
   peek = each(0, 3, 20)
   var stack = Stack.new(Shape { peek })
-  a = stack.post(at(0s), plain("a"))
-  b = stack.post(at(0s), plain("b"))
-  c = stack.post(at(0s), plain("c"))
+  a = stack.post(at(0s), four_seconds("a"))
+  b = stack.post(at(0s), four_seconds("b"))
+  c = stack.post(at(0s), four_seconds("c"))
   expect boxes(stack) == [(a, 0, 40), (b, peek, 40), (c, 2 * peek, 40)]
 }
 
 test "a notice waits for a place, and has all of its time when it gets one" {
   var stack = Stack.new(Shape { max_shown: 1 })
-  a = stack.post(at(0s), plain("a"))
-  b = stack.post(at(0s), plain("b"))
+  a = stack.post(at(0s), four_seconds("a"))
+  b = stack.post(at(0s), four_seconds("b"))
   expect boxes(stack) == [(a, 0, 40)] and stack.waiting_count() == 1
   stack.advance(at(4s))
   expect boxes(stack) == [(b, 0, 40)] and stack.waiting_count() == 0
@@ -32,17 +32,17 @@ test "a notice waits for a place, and has all of its time when it gets one" {
 
 test "an urgent notice takes the front of a full pile, and the last goes back to waiting" {
   var stack = Stack.new(Shape { max_shown: 2 })
-  a = stack.post(at(0s), plain("a"))
-  stack.post(at(0s), plain("b"))
-  urgent = stack.post(at(0s), Notice { ..plain("c"), importance: :urgent })
+  a = stack.post(at(0s), four_seconds("a"))
+  stack.post(at(0s), four_seconds("b"))
+  urgent = stack.post(at(0s), Notice { ..four_seconds("c"), importance: :urgent })
   expect boxes(stack) == [(urgent, 0, 40), (a, 8, 40)] and stack.waiting_count() == 1
 }
 
 test "only as many are shown as would fit when fanned out" {
   var stack = Stack.new(Shape { max_height: 87 })
-  a = stack.post(at(0s), plain("a"))
-  b = stack.post(at(0s), plain("b"))
-  stack.post(at(0s), Notice { ..plain("small"), height: 10 })
+  a = stack.post(at(0s), four_seconds("a"))
+  b = stack.post(at(0s), four_seconds("b"))
+  stack.post(at(0s), Notice { ..four_seconds("small"), height: 10 })
   expect boxes(stack) == [(a, 0, 40)]
   stack.set_shape(at(0s), Shape { max_height: 88 })
   expect boxes(stack) == [(a, 0, 40), (b, 8, 40)]
@@ -50,8 +50,8 @@ test "only as many are shown as would fit when fanned out" {
 
 test "a notice that's taller than the room is shown alone" {
   var stack = Stack.new(Shape { max_height: 100 })
-  tall = stack.post(at(0s), Notice { ..plain("tall"), height: 0x7fff_ffff })
-  stack.post(at(0s), plain("b"))
+  tall = stack.post(at(0s), Notice { ..four_seconds("tall"), height: 0x7fff_ffff })
+  stack.post(at(0s), four_seconds("b"))
   expect boxes(stack) == [(tall, 0, 0x7fff_ffff)]
 }
 

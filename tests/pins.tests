@@ -1,6 +1,6 @@
 // Lasting notices stay in view, and the news passes beside them.
 import notices { Button, Id, Notice, Shape, Stack }
-import ./helpers { aim, at, endings, hovered, news, offsets, upload }
+import ./helpers { aim, at, endings, hovered, news, undoable, upload }
 
 const two_pins = Shape { max_pinned: 2 }
 
@@ -32,7 +32,7 @@ fn post_six(edit stack: Stack) -> Id {
 test "news counts down beside a more important pin" {
   var stack = Stack.new(two_pins)
   pin = stack.post(at(0s), offline)
-  deleted = stack.post(at(1s), Notice { ..news("Deleted a"), buttons: ["Undo"] })
+  deleted = stack.post(at(1s), undoable("Deleted a"))
   stack.post(at(1s), news("Saved b"))
   expect layout(stack) == "Offline 0, Deleted a 48, (Saved b 56)"
   expect stack.next_expiry() == at(6780ms)
@@ -49,7 +49,7 @@ test "pins don't count as shown, and an upload that finishes lines up behind its
   expect layout(stack) == "Up a 0, Up b 72, A 144, (B 152), (C 160)"
   expect stack.placements().map(placed => placed.buttons.size) == [1, 1, 0, 0, 0]
   expect stack.waiting_count() == 1 and stack.next_expiry() == at(2060ms)
-  expect stack.update(at(500ms), up_a, Notice { ..upload("Up a"), progress: 50 })
+  expect stack.update(at(500ms), up_a, upload("Up a", 50))
   expect layout(stack) == "Up a 0, Up b 72, A 144, (B 152), (C 160)"
   expect stack.placements()[0].notice.progress == 50
   expect stack.update(at(1s), up_a, news("Done"))

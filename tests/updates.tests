@@ -1,37 +1,33 @@
-import notices { Button, Delay, Notice, Percent, Stack }
-import ./helpers { at, boxes, endings, lasting, news, plain, point, tallies }
-
-fn uploading(progress: Percent) -> Notice {
-  Notice { ..plain("Uploading"), buttons: ["Cancel"], progress }
-}
+import notices { Button, Delay, Notice, Stack }
+import ./helpers { aim, at, boxes, endings, four_seconds, lasting, news, tallies, upload }
 
 test "progress is updated in place, and the countdown starts when the job is done" {
   var stack = Stack.new()
-  first = stack.post(at(0s), uploading(0))
-  second = stack.post(at(0s), uploading(0))
-  expect stack.update(at(1h), first, uploading(50))
-  expect boxes(stack) == [(first, 0, 40), (second, 8, 40)] and stack.next_expiry() is none
+  first = stack.post(at(0s), upload("Uploading"))
+  second = stack.post(at(0s), upload("Uploading"))
+  expect stack.update(at(1h), first, upload("Uploading", 50))
+  expect boxes(stack) == [(first, 0, 64), (second, 8, 64)] and stack.next_expiry() is none
   expect stack.placements()[0].notice.progress == 50
-  expect stack.update(at(2h), first, plain("Uploaded"))
+  expect stack.update(at(2h), first, four_seconds("Uploaded"))
   expect boxes(stack) == [(first, 0, 40), (second, 8, 40)] and stack.next_expiry() == at(2h + 4s)
   expect endings(edit stack).is_empty()
 }
 
 test "a job that finishes passes those that haven't, but doesn't cover what's being read" {
   var stack = Stack.new()
-  slow = stack.post(at(0s), uploading(0))
-  quick = stack.post(at(0s), uploading(0))
-  saved = stack.post(at(0s), plain("Saved"))
-  expect stack.update(at(1s), quick, plain("Uploaded"))
+  slow = stack.post(at(0s), upload("Uploading"))
+  quick = stack.post(at(0s), upload("Uploading"))
+  saved = stack.post(at(0s), four_seconds("Saved"))
+  expect stack.update(at(1s), quick, four_seconds("Uploaded"))
   expect stack.placements().map(placed => placed.id) == [saved, quick, slow]
 }
 
 test "new text restarts the countdown, and a new height doesn't" {
   var stack = Stack.new()
-  id = stack.post(at(0s), plain("a"))
-  expect stack.update(at(1s), id, Notice { ..plain("a"), height: 70 })
+  id = stack.post(at(0s), four_seconds("a"))
+  expect stack.update(at(1s), id, Notice { ..four_seconds("a"), height: 70 })
   expect boxes(stack) == [(id, 0, 70)] and stack.next_expiry() == at(4s)
-  expect stack.update(at(2s), id, plain("b"))
+  expect stack.update(at(2s), id, four_seconds("b"))
   expect stack.next_expiry() == at(6s)
 }
 
@@ -42,7 +38,7 @@ fn sending(left: Delay) -> Notice {
 test "a notice that's updated to need less time isn't covered partway through" {
   var stack = Stack.new()
   id = stack.post(at(0s), sending(10s))
-  stack.post(at(0s), plain("Saved"))
+  stack.post(at(0s), four_seconds("Saved"))
   for second in 1..10 {
     expect stack.update(at(second * 1s), id, sending(10s - second * 1s))
     expect stack.placements()[0].id == id
@@ -54,19 +50,19 @@ test "a notice that's updated to need less time isn't covered partway through" {
 
 test "an update doesn't revive a notice that the user closed" {
   var stack = Stack.new()
-  id = stack.post(at(0s), uploading(0))
+  id = stack.post(at(0s), upload("Uploading"))
   stack.dismiss(at(1s), id)
-  expect not stack.update(at(2s), id, uploading(50))
+  expect not stack.update(at(2s), id, upload("Uploading", 50))
   expect boxes(stack).is_empty() and endings(edit stack) == [(id, :dismissed)]
 }
 
 test "Cancel doesn't turn into Delete under the pointer" {
   var stack = Stack.new()
-  id = stack.post(at(0s), uploading(99))
-  stack.move_pointer(at(0s), point(30))
-  done = Notice { ..plain("Uploaded"), height: 70, buttons: ["Delete"] }
+  id = stack.post(at(0s), upload("Uploading", 99))
+  stack.move_pointer(at(0s), aim(30))
+  done = Notice { ..four_seconds("Uploaded"), height: 70, buttons: ["Delete"] }
   expect stack.update(at(1s), id, done)
-  expect boxes(stack) == [(id, 0, 40)] and stack.placements()[0].notice == done
+  expect boxes(stack) == [(id, 0, 64)] and stack.placements()[0].notice == done
   expect stack.placements()[0].buttons == [Button { label: "Cancel", is_enabled: false }]
   expect not stack.act(at(1s), id, "Cancel")
 
@@ -93,7 +89,7 @@ test "any other update keeps the count and the merged ids" {
   ids = List.filled_by(3, _ => stack.post(at(0s), syncing))
   updated = each(
     syncing,
-    plain("Syncing"),
+    four_seconds("Syncing"),
     Notice { ..syncing, height: 64 },
     Notice { ..syncing, importance: :urgent },
     Notice { ..syncing, buttons: ["Stop"] },
