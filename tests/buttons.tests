@@ -1,6 +1,6 @@
 // In an open fan, new buttons show as promptly as new text.
 import notices { Id, Notice, Shape, Stack }
-import ./helpers { aim, at, endings, faces, news, undoable, upload }
+import ./helpers { aim, at, endings, layout, news, undoable, upload }
 
 const failed = Notice {
   text: "Failed",
@@ -22,7 +22,7 @@ fn fan_of_uploads(y: Int) -> (Stack, Id) {
 test "an upload that fails in an open fan shows Retry at once" {
   var (stack, up_a) = fan_of_uploads(100)
   expect stack.update(at(1s), up_a, failed)
-  expect faces(stack) == "Failed 0..64 [Retry], Up b 72..136 [Cancel]"
+  expect layout(stack) == "Failed 0..64 [Retry], Up b 72..136 [Cancel]"
   stack.move_pointer(at(2s), aim(30))
   expect not stack.act(at(2s), up_a, "Cancel")
   expect stack.act(at(2s), up_a, "Retry")
@@ -32,24 +32,24 @@ test "an upload that fails in an open fan shows Retry at once" {
 test "buttons come, change order and go, in a box that keeps its size" {
   var (stack, up_a) = fan_of_uploads(66)
   expect stack.update(at(0s), up_a, Notice { ..news("Done"), buttons: ["Open", "Share"] })
-  expect faces(stack) == "Done 0..64 [Open] [Share], Up b 72..136 [Cancel]"
+  expect layout(stack) == "Done 0..64 [Open] [Share], Up b 72..136 [Cancel]"
   expect stack.update(at(0s), up_a, Notice { ..news("Done"), buttons: ["Share", "Open"] })
-  expect faces(stack) == "Done 0..64 [Share] [Open], Up b 72..136 [Cancel]"
+  expect layout(stack) == "Done 0..64 [Share] [Open], Up b 72..136 [Cancel]"
   expect stack.update(at(0s), up_a, news("Done"))
-  expect faces(stack) == "Done 0..64, Up b 72..136 [Cancel]"
+  expect layout(stack) == "Done 0..64, Up b 72..136 [Cancel]"
   expect stack.placements()[0].time_left == 2240ms and stack.next_expiry() is none
 }
 
 test "a notice that's taller than its box keeps the buttons that it last showed" {
   var (stack, up_a) = fan_of_uploads(100)
   expect stack.update(at(0s), up_a, Notice { ..failed, height: 65 })
-  expect faces(stack) == "Failed 0..64 (Cancel), Up b 72..136 [Cancel]"
+  expect layout(stack) == "Failed 0..64 (Cancel), Up b 72..136 [Cancel]"
   expect stack.update(at(0s), up_a, failed)
-  expect faces(stack) == "Failed 0..64 [Retry], Up b 72..136 [Cancel]"
+  expect layout(stack) == "Failed 0..64 [Retry], Up b 72..136 [Cancel]"
   expect stack.update(at(0s), up_a, Notice { ..failed, height: 80, buttons: ["Details"] })
-  expect faces(stack) == "Failed 0..64 (Retry), Up b 72..136 [Cancel]"
+  expect layout(stack) == "Failed 0..64 (Retry), Up b 72..136 [Cancel]"
   stack.move_pointer(at(0s), none)
-  expect faces(stack) == "Failed 0..80 [Details], Up b 88..152 [Cancel]"
+  expect layout(stack) == "Failed 0..80 [Details], Up b 88..152 [Cancel]"
 }
 
 test "a repeat that makes a notice fit again brings its buttons" {
@@ -57,7 +57,7 @@ test "a repeat that makes a notice fit again brings its buttons" {
   expect stack.update(at(0s), up_a, Notice { ..failed, height: 80 })
   repeat = stack.post(at(0s), failed)
   expect endings(edit stack) == [(repeat, :merged(up_a))] and stack.placements()[0].count == 2
-  expect faces(stack) == "Failed 0..64 [Retry], Up b 72..136 [Cancel]"
+  expect layout(stack) == "Failed 0..64 [Retry], Up b 72..136 [Cancel]"
 }
 
 test "a notice of the pile gets its new button, and keeps its place in line" {
@@ -65,10 +65,10 @@ test "a notice of the pile gets its new button, and keeps its place in line" {
   ids = ["A", "B", "C"].map(text => stack.post(at(0s), news(text)))
   stack.move_pointer(at(0s), aim(20))
   expect stack.update(at(1s), ids[1], undoable("B"))
-  expect faces(stack) == "A 0..40, B 48..88 [Undo], C 96..136"
+  expect layout(stack) == "A 0..40, B 48..88 [Undo], C 96..136"
   expect stack.placements()[1].time_left == 5300ms
   stack.move_pointer(at(5s), none)
-  expect faces(stack) == "A 0..40, B 8..48, C 16..56" and stack.placements()[1].is_covered
+  expect layout(stack) == "A 0..40, B 8..48 covered, C 16..56 covered"
   expect stack.next_expiry() == at(7060ms)
 }
 
@@ -77,20 +77,20 @@ test "a notice that joined the fan later gets its new buttons" {
   stack.post(at(0s), news("Saved"))
   stack.move_pointer(at(0s), aim(20))
   up_a = stack.post(at(0s), upload("Up a"))
-  expect faces(stack) == "Saved 0..40, Up a 48..112 [Cancel]"
+  expect layout(stack) == "Saved 0..40, Up a 48..112 [Cancel]"
   halfway = Notice { ..upload("Up a", 50), buttons: ["Pause", "Cancel"] }
   expect stack.update(at(0s), up_a, halfway)
-  expect faces(stack) == "Saved 0..40, Up a 48..112 [Pause] [Cancel]"
+  expect layout(stack) == "Saved 0..40, Up a 48..112 [Pause] [Cancel]"
 }
 
 test "the notice under the pointer gets its new buttons once the pointer is off its box" {
   var (stack, up_a) = fan_of_uploads(0)
   expect stack.update(at(1s), up_a, failed)
-  expect faces(stack) == "Failed 0..64 (Cancel), Up b 72..136 [Cancel]"
+  expect layout(stack) == "Failed 0..64 (Cancel), Up b 72..136 [Cancel]"
   stack.move_pointer(at(1h), aim(63))
-  expect faces(stack) == "Failed 0..64 (Cancel), Up b 72..136 [Cancel]"
+  expect layout(stack) == "Failed 0..64 (Cancel), Up b 72..136 [Cancel]"
   stack.move_pointer(at(1h), aim(each(64, 100)))
-  expect faces(stack) == "Failed 0..64 [Retry], Up b 72..136 [Cancel]"
+  expect layout(stack) == "Failed 0..64 [Retry], Up b 72..136 [Cancel]"
   expect stack.is_fanned_out() and endings(edit stack).is_empty()
 }
 
@@ -99,5 +99,5 @@ test "buttons that were held back under the pointer don't count as shown" {
   expect stack.update(at(0s), up_a, failed)
   expect stack.update(at(0s), up_a, Notice { ..failed, height: 80 })
   stack.move_pointer(at(0s), aim(100))
-  expect faces(stack) == "Failed 0..64 (Cancel), Up b 72..136 [Cancel]"
+  expect layout(stack) == "Failed 0..64 (Cancel), Up b 72..136 [Cancel]"
 }

@@ -1,7 +1,7 @@
 // A notice that comes under a resting pointer is disarmed: its buttons are disabled, so that they
 // can't catch a click that was meant for the app.
 import notices { Id, Notice, Shape, Stack }
-import ./helpers { aim, at, endings, faces, hovered }
+import ./helpers { aim, at, endings, hovered, layout }
 
 const saved = Notice { text: "Saved", height: 40, buttons: ["Open"] }
 const disk_full = Notice { text: "Disk full", height: 64, importance: :urgent, buttons: ["Delete"] }
@@ -18,11 +18,11 @@ fn after_arrival() -> (Stack, Id) {
 test "a notice that comes under a resting pointer is disarmed until that moves" {
   var (stack, _) = after_arrival()
   expect hovered(stack) == "Disk full"
-  expect faces(stack) == "Disk full 0..64 (Delete), Saved 72..112 [Open]"
+  expect layout(stack) == "Disk full 0..64 (Delete), Saved 72..112 [Open]"
   stack.move_pointer(at(60s), aim(50))
-  expect faces(stack) == "Disk full 0..64 (Delete), Saved 72..112 [Open]"
+  expect layout(stack) == "Disk full 0..64 (Delete), Saved 72..112 [Open]"
   stack.move_pointer(at(60s), aim(51))
-  expect faces(stack) == "Disk full 0..64 [Delete], Saved 72..112 [Open]"
+  expect layout(stack) == "Disk full 0..64 [Delete], Saved 72..112 [Open]"
 }
 
 test "a pile that starts again under the pointer is disarmed, but a shortcut still works" {
@@ -31,7 +31,7 @@ test "a pile that starts again under the pointer is disarmed, but a shortcut sti
   stack.move_pointer(at(0s), aim(30))
   expect stack.act(at(0s), a, "Undo")
   b = stack.post(at(0s), Notice { text: "B", height: 64, buttons: ["Undo"] })
-  expect hovered(stack) == "B" and faces(stack) == "B 0..64 (Undo)"
+  expect hovered(stack) == "B" and layout(stack) == "B 0..64 (Undo)"
   expect stack.act(at(0s), b, "Undo")
   expect endings(edit stack) == [(a, :acted("Undo")), (b, :acted("Undo"))]
 }
@@ -42,7 +42,7 @@ test "an expiry that brings a taller notice under the pointer disarms it" {
   stack.post(at(0s), Notice { ..disk_full, importance: :normal })
   stack.move_pointer(at(0s), aim(50))
   if each(false, true) { stack.advance(at(9s)) } else { stack.move_pointer(at(9s), aim(50)) }
-  expect faces(stack) == "Disk full 0..64 (Delete)"
+  expect layout(stack) == "Disk full 0..64 (Delete)"
 }
 
 test "no repeat, update or hiding enables a disarmed notice's buttons" {
@@ -51,17 +51,17 @@ test "no repeat, update or hiding enables a disarmed notice's buttons" {
   expect stack.update(at(2s), id, Notice { ..disk_full, text: "No room" })
   stack.set_visible(at(3s), false)
   stack.set_visible(at(4s), true)
-  expect faces(stack) == "No room 0..64 (Delete), Saved 72..112 [Open]"
+  expect layout(stack) == "No room 0..64 (Delete), Saved 72..112 [Open]"
 }
 
 test "each notice that a new shape brings under the pointer stays disarmed, even once it's clear" {
   var (stack, id) = after_arrival()
   stack.set_shape(at(0s), Shape { width: 100 })
-  expect hovered(stack) is none and faces(stack) == "Disk full 0..64 (Delete), Saved 8..72"
+  expect hovered(stack) is none and layout(stack) == "Disk full 0..64 (Delete), Saved 8..72 covered"
   expect stack.update(at(0s), id, Notice { ..disk_full, height: 40 })
   stack.set_shape(at(0s), Shape { peek: 16 })
-  expect faces(stack) == "Disk full 0..40 (Delete), Saved 48..88 (Open)"
+  expect layout(stack) == "Disk full 0..40 (Delete), Saved 48..88 (Open)"
   stack.move_pointer(at(0s), none)
   stack.move_pointer(at(0s), aim(20))
-  expect faces(stack) == "Disk full 0..40 [Delete], Saved 48..88 [Open]"
+  expect layout(stack) == "Disk full 0..40 [Delete], Saved 48..88 [Open]"
 }

@@ -1,6 +1,6 @@
 // A fan whose last notice has ended, where the second click of a double click is still to come.
 import notices { Notice, Shape, Stack }
-import ./helpers { aim, at, hovered, offsets, undoable, upload }
+import ./helpers { aim, at, hovered, layout, undoable, upload }
 
 // Retry has been clicked on the only notice, at 1 s.
 fn after_retry(shape: Shape = Shape {}) -> Stack {
@@ -14,11 +14,11 @@ fn after_retry(shape: Shape = Shape {}) -> Stack {
 test "what a click on the only notice posts appears beyond its hole" {
   var stack = after_retry()
   stack.post(at(1s), upload("Uploading"))
-  expect offsets(stack) == [("Uploading", 72)] and hovered(stack) is none
+  expect layout(stack) == "Uploading 72..136 [Cancel]" and hovered(stack) is none
   stack.advance(at(5s))
-  expect offsets(stack) == [("Uploading", 72)]
+  expect layout(stack) == "Uploading 72..136 [Cancel]"
   stack.move_pointer(at(5s), none)
-  expect offsets(stack) == [("Uploading", 0)]
+  expect layout(stack) == "Uploading 0..64 [Cancel]"
 }
 
 test "an empty fan is over after exactly 500 ms, whatever calls come in between" {
@@ -28,11 +28,11 @@ test "an empty fan is over after exactly 500 ms, whatever calls come in between"
 
   var in_time = copy stack
   in_time.post(at(each(1499ms, 1500ms - 1us)), upload("Uploading"))
-  expect offsets(in_time) == [("Uploading", 72)]
+  expect layout(in_time) == "Uploading 72..136 [Cancel]"
 
   var too_late = copy stack
   too_late.post(at(1500ms), upload("Uploading"))
-  expect offsets(too_late) == [("Uploading", 0)] and hovered(too_late) == "Uploading"
+  expect layout(too_late) == "Uploading 0..64 (Cancel)" and hovered(too_late) == "Uploading"
 
   stack.advance(at(1500ms))
   expect not stack.is_fanned_out()
@@ -43,7 +43,7 @@ test "an empty fan is over as soon as the pointer leaves it" {
   stack.move_pointer(at(1100ms), each(none, aim(64)))
   expect not stack.is_fanned_out()
   stack.post(at(1200ms), upload("Uploading"))
-  expect offsets(stack) == [("Uploading", 0)]
+  expect layout(stack) == "Uploading 0..64 [Cancel]"
 }
 
 test "a notice that was waiting joins beyond the hole of the last one shown" {
@@ -52,7 +52,7 @@ test "a notice that was waiting joins beyond the hole of the last one shown" {
   stack.post(at(0s), undoable("Deleted b"))
   stack.move_pointer(at(0s), aim(20))
   stack.act(at(1s), first, "Undo")
-  expect offsets(stack) == [("Deleted b", 48)] and hovered(stack) is none
+  expect layout(stack) == "Deleted b 48..88 [Undo]" and hovered(stack) is none
   expect stack.placements()[0].time_left == 5780ms
 }
 
@@ -69,13 +69,13 @@ test "a fan that empties again has a new 500 ms" {
 test "an empty fan with no room at its far end takes a notice in beside the pointer" {
   var stack = after_retry(Shape { max_height: 123 })
   stack.post(at(1s), upload("Uploading"))
-  expect offsets(stack) == [("Uploading", 59)]
+  expect layout(stack) == "Uploading 59..123 [Cancel]"
 }
 
 test "the pile starts again if an empty fan has no place for the first in line" {
   var stack = after_retry(Shape { max_height: each(100, 122) })
   stack.post(at(1s), upload("Uploading"))
-  expect offsets(stack) == [("Uploading", 0)] and hovered(stack) == "Uploading"
+  expect layout(stack) == "Uploading 0..64 (Cancel)" and hovered(stack) == "Uploading"
 }
 
 test "a click that's reported late has its 500 ms from the latest time given" {
@@ -84,7 +84,7 @@ test "a click that's reported late has its 500 ms from the latest time given" {
   stack.advance(at(3s))
   stack.act(at(2s), id, "Cancel")
   stack.post(at(3499ms), upload("Uploading"))
-  expect offsets(stack) == [("Uploading", 144)]
+  expect layout(stack) == "Uploading 144..208 [Cancel]"
 }
 
 test "a finger that lifts between two taps ends the empty fan" {
@@ -92,5 +92,5 @@ test "a finger that lifts between two taps ends the empty fan" {
   stack.move_pointer(at(1s), none)
   stack.post(at(1s), upload("Uploading"))
   stack.move_pointer(at(1100ms), aim(50))
-  expect offsets(stack) == [("Uploading", 0)] and hovered(stack) == "Uploading"
+  expect layout(stack) == "Uploading 0..64 [Cancel]" and hovered(stack) == "Uploading"
 }

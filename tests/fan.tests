@@ -1,5 +1,5 @@
 import notices { Id, Notice, Point, Shape, Stack }
-import ./helpers { aim, at, boxes, endings, faces, four_seconds, hovered, news, undoable }
+import ./helpers { aim, at, endings, four_seconds, hovered, layout, news, shown_ids, undoable }
 
 fn post_three(edit stack: Stack) -> (Id, Id, Id) {
   a = stack.post(at(0s), four_seconds("a"))
@@ -11,16 +11,14 @@ test "the pile fans out under the pointer, and the front notice stays where it w
   var stack = Stack.new()
   (a, b, c) = post_three(edit stack)
   stack.move_pointer(at(0s), each(Point { x: 0, y: 0 }, Point { x: 359, y: 55 }))
-  expect boxes(stack) == [(a, 0, 40), (b, 48, 60), (c, 116, 40)]
-  expect stack.placements().all(placed => not placed.is_covered)
-  expect stack.placements().map(placed => placed.buttons.size) == [0, 1, 0]
+  expect layout(stack) == "a 0..40, b 48..108 [Retry], c 116..156" and shown_ids(stack) == [a, b, c]
 }
 
 test "pointing at a strip fans out from the front, and may hover another notice" {
   var stack = Stack.new()
   for text in ["A", "B", "C"] { stack.post(at(0s), undoable(text)) }
   stack.move_pointer(at(0s), aim(52))
-  expect faces(stack) == "A 0..40 [Undo], B 48..88 [Undo], C 96..136 [Undo]"
+  expect layout(stack) == "A 0..40 [Undo], B 48..88 [Undo], C 96..136 [Undo]"
   expect hovered(stack) == "B"
 }
 
@@ -28,9 +26,9 @@ test "the space between the front and a strip that stands apart opens the fan" {
   var stack = Stack.new(Shape { peek: 50 })
   stack.post(at(0s), Notice { ..news("A"), height: 20 })
   stack.post(at(0s), Notice { ..news("B"), height: 64 })
-  expect faces(stack) == "A 0..20, B 50..70" and stack.placements()[1].is_covered
+  expect layout(stack) == "A 0..20, B 50..70 covered"
   stack.move_pointer(at(0s), aim(30))
-  expect stack.is_fanned_out() and faces(stack) == "A 0..20, B 28..92" and hovered(stack) == "B"
+  expect stack.is_fanned_out() and layout(stack) == "A 0..20, B 28..92" and hovered(stack) == "B"
 }
 
 test "a fan and its arrivals are spaced by the caller's gap" {
@@ -40,7 +38,8 @@ test "a fan and its arrivals are spaced by the caller's gap" {
   b = stack.post(at(0s), four_seconds("b"))
   stack.move_pointer(at(0s), aim(10))
   c = stack.post(at(1s), four_seconds("c"))
-  expect boxes(stack) == [(a, 0, 40), (b, 40 + gap, 40), (c, 80 + 2 * gap, 40)]
+  expect layout(stack) == "a 0..40, b {40 + gap}..{80 + gap}, c {80 + 2 * gap}..{120 + 2 * gap}"
+  expect shown_ids(stack) == [a, b, c]
 }
 
 test "a pointer that's just beside the pile doesn't open it" {
@@ -60,7 +59,8 @@ test "the fan stays open across its gaps, and closes past its end" {
 
   expect stack.placements().map(placed => placed.is_hovered) == [false, false, true]
   stack.move_pointer(at(0s), aim(156))
-  expect boxes(stack) == [(a, 0, 40), (b, 8, 40), (c, 16, 40)]
+  expect layout(stack) == "a 0..40, b 8..48 covered, c 16..56 covered"
+  expect shown_ids(stack) == [a, b, c]
 }
 
 test "time on the pile doesn't count, though no call came during it" {
@@ -87,9 +87,11 @@ test "the hovered notice stays put while others leave and arrive" {
   stack.move_pointer(at(0s), aim(100))
   stack.dismiss(at(1s), a)
   urgent = stack.post(at(2s), Notice { ..four_seconds("d"), importance: :urgent })
-  expect boxes(stack) == [(b, 48, 60), (c, 116, 40), (urgent, 164, 40)]
+  expect layout(stack) == "b 48..108 [Retry], c 116..156, d 164..204"
+  expect shown_ids(stack) == [b, c, urgent]
   stack.move_pointer(at(3s), none)
-  expect boxes(stack) == [(urgent, 0, 40), (b, 8, 40), (c, 16, 40)]
+  expect layout(stack) == "d 0..40, b 8..48 covered, c 16..56 covered"
+  expect shown_ids(stack) == [urgent, b, c]
 }
 
 test "nothing slides under the pointer after a click" {
@@ -99,7 +101,8 @@ test "nothing slides under the pointer after a click" {
   stack.move_pointer(at(0s), aim(10))
   stack.move_pointer(at(0s), aim(130))
   stack.dismiss(at(1s), c)
-  expect boxes(stack) == [(a, 0, 40), (b, 48, 60), (waiting, 164, 40)]
+  expect layout(stack) == "a 0..40, b 48..108 [Retry], d 164..204"
+  expect shown_ids(stack) == [a, b, waiting]
   expect stack.placements().all(placed => not placed.is_hovered)
 }
 
@@ -109,7 +112,8 @@ test "a pointer that's left on a full pile doesn't keep urgent news away" {
   stack.move_pointer(at(0s), aim(10))
   stack.post(at(1s), four_seconds("can wait"))
   urgent = stack.post(at(2s), Notice { ..four_seconds("d"), importance: :urgent })
-  expect boxes(stack) == [(a, 0, 40), (b, 48, 60), (c, 116, 40), (urgent, 164, 40)]
+  expect layout(stack) == "a 0..40, b 48..108 [Retry], c 116..156, d 164..204"
+  expect shown_ids(stack) == [a, b, c, urgent]
   expect stack.waiting_count() == 1
 }
 
@@ -134,9 +138,9 @@ test "in an open fan, a small arrival waits behind one that doesn't fit" {
   // A closed pile would show both, but beside the pointer there's only room for the small one.
   tall = stack.post(at(2s), Notice { ..four_seconds("tall"), height: 92 })
   small = stack.post(at(2s), Notice { ..four_seconds("small"), height: 10 })
-  expect boxes(stack) == [(a, 0, 40)] and stack.waiting_count() == 2
+  expect layout(stack) == "a 0..40" and shown_ids(stack) == [a] and stack.waiting_count() == 2
   stack.dismiss(at(3s), tall)
-  expect boxes(stack) == [(a, 0, 40), (small, 164, 10)]
+  expect layout(stack) == "a 0..40, small 164..174" and shown_ids(stack) == [a, small]
 }
 
 test "notices that join an open fan together keep their order" {
@@ -144,7 +148,7 @@ test "notices that join an open fan together keep their order" {
   (a, b, c) = post_three(edit stack)
   stack.move_pointer(at(0s), aim(10))
   stack.set_shape(at(1s), Shape { max_shown: 3, gap: 2 })
-  expect boxes(stack) == [(a, 0, 40), (b, 42, 60), (c, 104, 40)]
+  expect layout(stack) == "a 0..40, b 42..102 [Retry], c 104..144" and shown_ids(stack) == [a, b, c]
 }
 
 test "a smaller shape doesn't trim an open fan, and applies once the pointer leaves" {
@@ -152,10 +156,10 @@ test "a smaller shape doesn't trim an open fan, and applies once the pointer lea
   for text in ["A", "B", "C"] { stack.post(at(0s), undoable(text)) }
   stack.move_pointer(at(0s), aim(20))
   stack.set_shape(at(0s), Shape { max_height: 40, max_shown: 1 })
-  expect faces(stack) == "A 0..40 [Undo], B 48..88 [Undo], C 96..136 [Undo]"
+  expect layout(stack) == "A 0..40 [Undo], B 48..88 [Undo], C 96..136 [Undo]"
   expect stack.waiting_count() == 0
   stack.move_pointer(at(0s), none)
-  expect faces(stack) == "A 0..40 [Undo]" and stack.waiting_count() == 2
+  expect layout(stack) == "A 0..40 [Undo]" and stack.waiting_count() == 2
   expect stack.next_expiry() == at(5300ms)
 }
 
@@ -165,7 +169,7 @@ test "an emptied fan with no place for the next notice starts again at the edge"
   b = stack.post(at(0s), four_seconds("b"))
   stack.move_pointer(at(0s), aim(10))
   stack.dismiss(at(1s), a)
-  expect boxes(stack) == [(b, 0, 40)]
+  expect layout(stack) == "b 0..40" and shown_ids(stack) == [b]
   stack.dismiss(at(2s), b)
   expect stack.is_fanned_out()
   stack.advance(at(2500ms))

@@ -24,33 +24,27 @@ pub fn endings(edit stack: Stack) -> List<(Id, Reason)> {
   stack.take_endings().map(ending => (ending.id, ending.reason))
 }
 
-// The id, offset and height of each notice that's shown.
-pub fn boxes(stack: Stack) -> List<(Id, Int, Int)> {
-  stack.placements().map(placed => (placed.id, Int(placed.offset), Int(placed.height)))
+// How each notice is drawn, as in "Up 0..64 [Pause] (Cancel), Saved 8..72 covered". That's its
+// text, its box and its buttons, with a disabled one in parentheses.
+pub fn layout(stack: Stack) -> Text {
+  stack.placements()
+    .map(placed => {
+      var drawn = "{placed.notice.text} {placed.offset}..{placed.offset + placed.height}"
+      for button in placed.buttons {
+        drawn += if button.is_enabled { " [{button.label}]" } else { " ({button.label})" }
+      }
+
+      if placed.is_covered { drawn += " covered" }
+      drawn
+    })
+    .join(", ")
 }
 
-// The text and offset of each notice that's shown.
-pub fn offsets(stack: Stack) -> List<(Text, Int)> {
-  stack.placements().map(placed => (placed.notice.text, Int(placed.offset)))
-}
+pub fn shown_ids(stack: Stack) -> List<Id> { stack.placements().map(placed => placed.id) }
 
 // The text of the notice that's under the pointer.
 pub fn hovered(stack: Stack) -> Text? {
   stack.placements().first_where(placed => placed.is_hovered)?.notice.text
-}
-
-// The text, box and buttons of each notice that's shown. A disabled button is in parentheses.
-pub fn faces(stack: Stack) -> Text {
-  stack.placements()
-    .map(placed => {
-      var face = "{placed.notice.text} {placed.offset}..{placed.offset + placed.height}"
-      for button in placed.buttons {
-        face += if button.is_enabled { " [{button.label}]" } else { " ({button.label})" }
-      }
-
-      face
-    })
-    .join(", ")
 }
 
 // The id, text and count of each notice that's shown.

@@ -1,6 +1,6 @@
 // Where a notice joins an open fan that has no room at its far end.
 import notices { Notice, Shape, Stack }
-import ./helpers { aim, at, hovered, news, offsets }
+import ./helpers { aim, at, hovered, layout, news }
 
 const disk_full = Notice { text: "Disk full", height: 40, importance: :urgent }
 
@@ -11,7 +11,7 @@ fn fan_of_holes() -> Stack {
   stack.move_pointer(at(0s), aim(20))
   for i in 1..=11 {
     id = stack.post(at(0s), news("Saved {i}"))
-    expect offsets(stack) == [("A", 0), ("Saved {i}", 48 * i)]
+    expect layout(stack) == "A 0..40, Saved {i} {48 * i}..{48 * i + 40}"
     stack.dismiss(at(0s), id)
   }
 
@@ -21,14 +21,14 @@ fn fan_of_holes() -> Stack {
 test "holes don't keep news away from a resting pointer" {
   var stack = fan_of_holes()
   stack.post(at(1s), Notice { ..disk_full, importance: each(:urgent, :normal, :low) })
-  expect offsets(stack) == [("A", 0), ("Disk full", 48)] and stack.waiting_count() == 0
+  expect layout(stack) == "A 0..40, Disk full 48..88" and stack.waiting_count() == 0
 }
 
 test "a notice that fills a hole keeps clear of the pointer" {
   var stack = fan_of_holes()
   stack.move_pointer(at(1s), aim(60))
   stack.post(at(1s), disk_full)
-  expect offsets(stack) == [("A", 0), ("Disk full", 69)]
+  expect layout(stack) == "A 0..40, Disk full 69..109"
 }
 
 test "a waiting notice joins as soon as the pointer is out of its way" {
@@ -36,18 +36,18 @@ test "a waiting notice joins as soon as the pointer is out of its way" {
   ids = ["A", "B", "C", "D"].map(text => stack.post(at(0s), news(text)))
   stack.move_pointer(at(0s), aim(20))
   stack.dismiss(at(1s), ids[0])
-  expect offsets(stack) == [("B", 48), ("C", 96)] and stack.waiting_count() == 1
+  expect layout(stack) == "B 48..88, C 96..136" and stack.waiting_count() == 1
   stack.move_pointer(at(2s), aim(47))
-  expect offsets(stack) == [("B", 48), ("C", 96)] and stack.waiting_count() == 1
+  expect layout(stack) == "B 48..88, C 96..136" and stack.waiting_count() == 1
   stack.move_pointer(at(3s), aim(48))
-  expect offsets(stack) == [("D", 0), ("B", 48), ("C", 96)] and hovered(stack) == "B"
+  expect layout(stack) == "D 0..40, B 48..88, C 96..136" and hovered(stack) == "B"
 }
 
 test "a fan doesn't shrink when a hole is filled" {
   var stack = fan_of_holes()
   stack.post(at(1s), disk_full)
   stack.move_pointer(at(2s), aim(567))
-  expect offsets(stack) == [("A", 0), ("Disk full", 48)]
+  expect layout(stack) == "A 0..40, Disk full 48..88"
   stack.move_pointer(at(2s), aim(568))
   expect not stack.is_fanned_out()
 }
@@ -56,7 +56,7 @@ test "a fan grows to cover a notice that starts in a hole and ends past it" {
   var stack = fan_of_holes()
   stack.post(at(1s), Notice { text: "Report", height: 552 })
   stack.move_pointer(at(2s), aim(599))
-  expect offsets(stack) == [("A", 0), ("Report", 48)] and hovered(stack) == "Report"
+  expect layout(stack) == "A 0..40, Report 48..600" and hovered(stack) == "Report"
   stack.move_pointer(at(2s), aim(600))
   expect not stack.is_fanned_out()
 }
@@ -68,5 +68,5 @@ test "notices that join together choose in the order of the line, and each tries
   stack.post(at(1s), Notice { text: "Thin", height: 24 })
   stack.post(at(1s), news("C"))
   stack.set_shape(at(2s), Shape { max_shown: 4 })
-  expect offsets(stack) == [("A", 0), ("B", 48), ("C", 96), ("Thin", 576)]
+  expect layout(stack) == "A 0..40, B 48..88, C 96..136, Thin 576..600"
 }

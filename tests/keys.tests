@@ -1,6 +1,6 @@
 // A key makes one notice of a job, whatever its posts say.
 import notices { Id, Notice, Reason, Stack }
-import ./helpers { aim, at, endings, faces, lasting, news, offsets, tallies, upload }
+import ./helpers { aim, at, endings, lasting, layout, news, tallies, upload }
 
 fn keyed(key: Str, notice: Notice) -> Notice { Notice { ..notice, merging: :by_key(key) } }
 
@@ -32,8 +32,8 @@ test "a new status replaces the old one with its key, and lines up by its own im
   other = stack.post(at(0s), news("A"))
   fourth = stack.post(at(0s), keyed("net", news("Back online")))
   expect tallies(stack) == [(other, "A", 1), (first, "Back online", 1)]
-  expect offsets(stack) == [("A", 0), ("Back online", 8)] and stack.next_expiry() == at(2060ms)
-  expect stack.placements()[1].is_covered and stack.placements()[1].time_left == 2660ms
+  expect layout(stack) == "A 0..40, Back online 8..48 covered"
+  expect stack.next_expiry() == at(2060ms) and stack.placements()[1].time_left == 2660ms
 
   _ = stack.take_endings()
   expect not stack.dismiss(at(0s), second)
@@ -45,9 +45,9 @@ test "a notice that's replaced under the pointer keeps its button labels" {
   stack.post(at(0s), keyed("u", upload("Up")))
   stack.move_pointer(at(0s), aim(30))
   stack.post(at(0s), keyed("u", Notice { text: "Failed", height: 64, buttons: ["Retry"] }))
-  expect faces(stack) == "Failed 0..64 (Cancel)"
+  expect layout(stack) == "Failed 0..64 (Cancel)"
   stack.move_pointer(at(0s), none)
-  expect faces(stack) == "Failed 0..64 [Retry]" and stack.next_expiry() == at(5660ms)
+  expect layout(stack) == "Failed 0..64 [Retry]" and stack.next_expiry() == at(5660ms)
 }
 
 test "if an update has left two with a key, a post goes to the first, though it repeats the other" {

@@ -1,5 +1,5 @@
 import notices { Notice, Shape, Stack }
-import ./helpers { aim, at, boxes, endings, four_seconds }
+import ./helpers { aim, at, endings, four_seconds, layout, shown_ids, tallies }
 
 test "a repeat is counted on the first, whose countdown starts again" {
   var stack = Stack.new()
@@ -7,7 +7,7 @@ test "a repeat is counted on the first, whose countdown starts again" {
   second = stack.post(at(1s), four_seconds("Saved"))
   third = stack.post(at(3s), four_seconds("Saved"))
   expect endings(edit stack) == [(second, :merged(first)), (third, :merged(first))]
-  expect stack.placements().map(placed => (placed.id, Int(placed.count))) == [(first, 3)]
+  expect tallies(stack) == [(first, "Saved", 3)]
   expect stack.next_expiry() == at(7s)
   expect stack.dismiss(at(3s), second) and endings(edit stack) == [(first, :dismissed)]
 }
@@ -56,7 +56,7 @@ test "notices with the same key merge, and show the newer text" {
   var stack = Stack.new()
   id = stack.post(at(0s), one)
   stack.post(at(0s), Notice { ..one, text: "Saved b.txt", height: 70 })
-  expect boxes(stack) == [(id, 0, 70)] and stack.placements()[0].notice.text == "Saved b.txt"
+  expect layout(stack) == "Saved b.txt 0..70" and shown_ids(stack) == [id]
 }
 
 test "a taller repeat doesn't resize the notice under the pointer" {
@@ -64,7 +64,8 @@ test "a taller repeat doesn't resize the notice under the pointer" {
   id = stack.post(at(0s), four_seconds("Saved"))
   stack.move_pointer(at(0s), aim(30))
   stack.post(at(1s), Notice { ..four_seconds("Saved"), height: 70 })
-  expect boxes(stack) == [(id, 0, 40)] and stack.placements()[0].count == 2
+  expect layout(stack) == "Saved 0..40"
+  expect shown_ids(stack) == [id] and stack.placements()[0].count == 2
 }
 
 test "a notice that keeps repeating gives way once it has had its turn" {

@@ -4,7 +4,7 @@ import notices { Id, Notice, Placement, Point, Reason, Shape, Stack }
 import ./generated {
   Action, Step, busy_session, clicking_session, label_from, notice_from, point_from, shape_from,
 }
-import ./helpers { at, boxes, endings }
+import ./helpers { at, endings }
 
 data Live {
   id: Id,
@@ -236,7 +236,9 @@ fn Watcher.check_opening(self, closed: [Placement]) {
   if not (0 <= point.x < @shape.width and 0 <= point.y < last.offset + last.height) { return }
   for placed in closed {
     if placed.is_covered or not @live.any(live => live.id == placed.id) { continue }
-    expect boxes(@stack).has((placed.id, placed.offset, placed.height))
+    expect @stack.placements().any(
+      open => open.id == placed.id and open.offset == placed.offset and open.height == placed.height
+    )
   }
 }
 

@@ -1,15 +1,19 @@
-import notices { Button, Delay, Notice, Stack }
-import ./helpers { aim, at, boxes, endings, four_seconds, lasting, news, tallies, upload }
+import notices { Delay, Notice, Stack }
+import ./helpers {
+  aim, at, endings, four_seconds, lasting, layout, news, shown_ids, tallies, upload,
+}
 
 test "progress is updated in place, and the countdown starts when the job is done" {
   var stack = Stack.new()
   first = stack.post(at(0s), upload("Uploading"))
   second = stack.post(at(0s), upload("Uploading"))
   expect stack.update(at(1h), first, upload("Uploading", 50))
-  expect boxes(stack) == [(first, 0, 64), (second, 8, 64)] and stack.next_expiry() is none
+  expect layout(stack) == "Uploading 0..64 [Cancel], Uploading 8..72 covered"
+  expect shown_ids(stack) == [first, second] and stack.next_expiry() is none
   expect stack.placements()[0].notice.progress == 50
   expect stack.update(at(2h), first, four_seconds("Uploaded"))
-  expect boxes(stack) == [(first, 0, 40), (second, 8, 40)] and stack.next_expiry() == at(2h + 4s)
+  expect layout(stack) == "Uploaded 0..40, Uploading 8..48 covered"
+  expect shown_ids(stack) == [first, second] and stack.next_expiry() == at(2h + 4s)
   expect endings(edit stack).is_empty()
 }
 
@@ -19,14 +23,14 @@ test "a job that finishes passes those that haven't, but doesn't cover what's be
   quick = stack.post(at(0s), upload("Uploading"))
   saved = stack.post(at(0s), four_seconds("Saved"))
   expect stack.update(at(1s), quick, four_seconds("Uploaded"))
-  expect stack.placements().map(placed => placed.id) == [saved, quick, slow]
+  expect shown_ids(stack) == [saved, quick, slow]
 }
 
 test "new text restarts the countdown, and a new height doesn't" {
   var stack = Stack.new()
   id = stack.post(at(0s), four_seconds("a"))
   expect stack.update(at(1s), id, Notice { ..four_seconds("a"), height: 70 })
-  expect boxes(stack) == [(id, 0, 70)] and stack.next_expiry() == at(4s)
+  expect layout(stack) == "a 0..70" and shown_ids(stack) == [id] and stack.next_expiry() == at(4s)
   expect stack.update(at(2s), id, four_seconds("b"))
   expect stack.next_expiry() == at(6s)
 }
@@ -53,7 +57,7 @@ test "an update doesn't revive a notice that the user closed" {
   id = stack.post(at(0s), upload("Uploading"))
   stack.dismiss(at(1s), id)
   expect not stack.update(at(2s), id, upload("Uploading", 50))
-  expect boxes(stack).is_empty() and endings(edit stack) == [(id, :dismissed)]
+  expect stack.placements().is_empty() and endings(edit stack) == [(id, :dismissed)]
 }
 
 test "Cancel doesn't turn into Delete under the pointer" {
@@ -62,13 +66,12 @@ test "Cancel doesn't turn into Delete under the pointer" {
   stack.move_pointer(at(0s), aim(30))
   done = Notice { ..four_seconds("Uploaded"), height: 70, buttons: ["Delete"] }
   expect stack.update(at(1s), id, done)
-  expect boxes(stack) == [(id, 0, 64)] and stack.placements()[0].notice == done
-  expect stack.placements()[0].buttons == [Button { label: "Cancel", is_enabled: false }]
+  expect layout(stack) == "Uploaded 0..64 (Cancel)"
+  expect shown_ids(stack) == [id] and stack.placements()[0].notice == done
   expect not stack.act(at(1s), id, "Cancel")
 
   stack.move_pointer(at(2s), none)
-  expect boxes(stack) == [(id, 0, 70)]
-  expect stack.placements()[0].buttons == [Button { label: "Delete", is_enabled: true }]
+  expect layout(stack) == "Uploaded 0..70 [Delete]" and shown_ids(stack) == [id]
 }
 
 test "new text starts the count again, and cuts off the earlier merged ids" {
@@ -118,10 +121,10 @@ test "a notice whose importance changes lines up behind its new equals" {
   b = stack.post(at(0s), news("B"))
   c = stack.post(at(0s), news("C"))
   expect stack.update(at(1s), c, Notice { ..news("C"), importance: :urgent })
-  expect stack.placements().map(placed => placed.id) == [a, c, b]
+  expect shown_ids(stack) == [a, c, b]
   expect stack.next_expiry() == at(2060ms)
   expect stack.update(at(1s), a, news("A"))
-  expect stack.placements().map(placed => placed.id) == [c, b, a]
+  expect shown_ids(stack) == [c, b, a]
   expect stack.placements().all(placed => placed.time_left == 2060ms)
   expect stack.next_expiry() == at(3060ms)
 }
