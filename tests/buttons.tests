@@ -1,6 +1,9 @@
-// In an open fan, new buttons show as promptly as new text.
+// In an open fan, new buttons show as promptly as new text, unless the notice is under the pointer
+// or taller than its box.
 import notices { Id, Notice, Shape, Stack }
-import ./helpers { aim, at, endings, layout, news, undoable, upload }
+import ./helpers {
+  aim, at, endings, four_seconds, keyed, layout, news, shown_ids, undoable, upload,
+}
 
 const failed = Notice {
   text: "Failed",
@@ -100,4 +103,28 @@ test "buttons that were held back under the pointer don't count as shown" {
   expect stack.update(at(0s), up_a, Notice { ..failed, height: 80 })
   stack.move_pointer(at(0s), aim(100))
   expect layout(stack) == "Failed 0..64 (Cancel), Up b 72..136 [Cancel]"
+}
+
+test "Cancel doesn't turn into Delete under the pointer" {
+  var stack = Stack.new()
+  id = stack.post(at(0s), upload("Uploading", 99))
+  stack.move_pointer(at(0s), aim(30))
+  done = Notice { ..four_seconds("Uploaded"), height: 70, buttons: ["Delete"] }
+  expect stack.update(at(1s), id, done)
+  expect layout(stack) == "Uploaded 0..64 (Cancel)"
+  expect shown_ids(stack) == [id] and stack.placements()[0].notice == done
+  expect not stack.act(at(1s), id, "Cancel")
+
+  stack.move_pointer(at(2s), none)
+  expect layout(stack) == "Uploaded 0..70 [Delete]" and shown_ids(stack) == [id]
+}
+
+test "a notice that's replaced under the pointer keeps its button labels" {
+  var stack = Stack.new()
+  stack.post(at(0s), keyed("u", upload("Up")))
+  stack.move_pointer(at(0s), aim(30))
+  stack.post(at(0s), keyed("u", Notice { text: "Failed", height: 64, buttons: ["Retry"] }))
+  expect layout(stack) == "Failed 0..64 (Cancel)"
+  stack.move_pointer(at(0s), none)
+  expect layout(stack) == "Failed 0..64 [Retry]" and stack.next_expiry() == at(5660ms)
 }

@@ -1,3 +1,4 @@
+// How much time a notice gets, and which time counts against it.
 import notices { Notice, Pace, Stack }
 import ./helpers { aim, at, endings, four_seconds, hovered, lasting, news }
 

@@ -1,3 +1,4 @@
+// The largest measurements, the longest lines and the end of the clock.
 import notices { Notice, Pace, Point, Shape, Stack }
 import ./helpers { aim, at, endings, four_seconds }
 

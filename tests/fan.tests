@@ -1,3 +1,4 @@
+// When the pile fans out, what stays put in the fan, and who joins it at its far end.
 import notices { Id, Notice, Point, Shape, Stack }
 import ./helpers { aim, at, endings, four_seconds, hovered, layout, news, shown_ids, undoable }
 
@@ -94,6 +95,15 @@ test "the hovered notice stays put while others leave and arrive" {
   expect shown_ids(stack) == [urgent, b, c]
 }
 
+test "a taller repeat doesn't resize the notice under the pointer" {
+  var stack = Stack.new()
+  id = stack.post(at(0s), four_seconds("Saved"))
+  stack.move_pointer(at(0s), aim(30))
+  stack.post(at(1s), Notice { ..four_seconds("Saved"), height: 70 })
+  expect layout(stack) == "Saved 0..40"
+  expect shown_ids(stack) == [id] and stack.placements()[0].count == 2
+}
+
 test "nothing slides under the pointer after a click" {
   var stack = Stack.new()
   (a, b, c) = post_three(edit stack)
@@ -161,17 +171,4 @@ test "a smaller shape doesn't trim an open fan, and applies once the pointer lea
   stack.move_pointer(at(0s), none)
   expect layout(stack) == "A 0..40 [Undo]" and stack.waiting_count() == 2
   expect stack.next_expiry() == at(5300ms)
-}
-
-test "an emptied fan with no place for the next notice starts again at the edge" {
-  var stack = Stack.new(Shape { max_shown: 1, max_height: 40 })
-  a = stack.post(at(0s), four_seconds("a"))
-  b = stack.post(at(0s), four_seconds("b"))
-  stack.move_pointer(at(0s), aim(10))
-  stack.dismiss(at(1s), a)
-  expect layout(stack) == "b 0..40" and shown_ids(stack) == [b]
-  stack.dismiss(at(2s), b)
-  expect stack.is_fanned_out()
-  stack.advance(at(2500ms))
-  expect not stack.is_fanned_out()
 }

@@ -20,8 +20,18 @@ pub fn upload(text: Str, progress: Percent = 0) -> Notice {
   Notice { text, height: 64, buttons: ["Cancel"], progress }
 }
 
+pub fn keyed(key: Str, notice: Notice) -> Notice { Notice { ..notice, merging: :by_key(key) } }
+
 pub fn endings(edit stack: Stack) -> List<(Id, Reason)> {
   stack.take_endings().map(ending => (ending.id, ending.reason))
+}
+
+// Whether the second of two posts is merged into the first.
+pub fn merges(first: Notice, second: Notice) -> Bool {
+  var stack = Stack.new()
+  id = stack.post(at(0s), first)
+  repeat = stack.post(at(0s), second)
+  endings(edit stack) == [(repeat, :merged(id))]
 }
 
 // How each notice is drawn, as in "Up 0..64 [Pause] (Cancel), Saved 8..72 covered". That's its

@@ -1,8 +1,8 @@
 // A key makes one notice of a job, whatever its posts say.
 import notices { Id, Notice, Reason, Stack }
-import ./helpers { aim, at, endings, lasting, layout, news, tallies, upload }
-
-fn keyed(key: Str, notice: Notice) -> Notice { Notice { ..notice, merging: :by_key(key) } }
+import ./helpers {
+  at, endings, four_seconds, keyed, lasting, layout, merges, news, shown_ids, tallies,
+}
 
 test "a job's progress and its outcome are one notice under a key, and several without" {
   var stack = Stack.new()
@@ -40,16 +40,6 @@ test "a new status replaces the old one with its key, and lines up by its own im
   expect stack.dismiss(at(0s), each(fourth, first)) and endings(edit stack) == [(first, :dismissed)]
 }
 
-test "a notice that's replaced under the pointer keeps its button labels" {
-  var stack = Stack.new()
-  stack.post(at(0s), keyed("u", upload("Up")))
-  stack.move_pointer(at(0s), aim(30))
-  stack.post(at(0s), keyed("u", Notice { text: "Failed", height: 64, buttons: ["Retry"] }))
-  expect layout(stack) == "Failed 0..64 (Cancel)"
-  stack.move_pointer(at(0s), none)
-  expect layout(stack) == "Failed 0..64 [Retry]" and stack.next_expiry() == at(5660ms)
-}
-
 test "if an update has left two with a key, a post goes to the first, though it repeats the other" {
   var stack = Stack.new()
   behind = stack.post(at(0s), keyed("net", lasting("Offline")))
@@ -60,6 +50,15 @@ test "if an update has left two with a key, a post goes to the first, though it 
   id = stack.post(at(0s), keyed("net", lasting("Still offline")))
   expect endings(edit stack) == [(id, :merged(ahead))]
   expect tallies(stack) == [(behind, "Offline", 1), (ahead, "Still offline", 1)]
+}
+
+test "notices with the same key merge, and show the newer text" {
+  one = Notice { ..four_seconds("Saved a.txt"), merging: :by_key("saved") }
+  expect not merges(one, Notice { ..one, merging: :by_key("sent") })
+  var stack = Stack.new()
+  id = stack.post(at(0s), one)
+  stack.post(at(0s), Notice { ..one, text: "Saved b.txt", height: 70 })
+  expect layout(stack) == "Saved b.txt 0..70" and shown_ids(stack) == [id]
 }
 
 test "a keyed post that changes only the text is a repeat, but such an update counts one" {

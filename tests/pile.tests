@@ -1,3 +1,4 @@
+// Which notices a closed pile shows, and how it covers them.
 import notices { Notice, Shape, Stack }
 import ./helpers { at, endings, four_seconds, layout, shown_ids, undoable }
 

@@ -1,6 +1,60 @@
-// Repeats and updates neither lengthen nor shorten a notice's turn in front, whatever they hold.
+// A notice gives way to its equals once it has had its turn in front. Repeats and updates neither
+// lengthen nor shorten that, whatever they hold.
 import notices { Delay, Notice, Stack }
-import ./helpers { at, four_seconds }
+import ./helpers { at, endings, four_seconds }
+
+test "a notice that keeps repeating gives way once it has had its turn" {
+  var stack = Stack.new()
+  chatty = stack.post(at(0s), four_seconds("Saved"))
+  failed = stack.post(at(0s), four_seconds("Failed"))
+  for second in 1..=8 {
+    stack.post(at(second * 1s), four_seconds("Saved"))
+    expect stack.placements()[0].id == if 4 <= second < 8 { failed } else { chatty }
+  }
+
+  expect endings(edit stack).has((failed, :expired)) and stack.placements()[0].count == 9
+}
+
+test "a notice that has given way gets a whole turn when it's in front again" {
+  var stack = Stack.new()
+  a = stack.post(at(0s), four_seconds("a"))
+  b = stack.post(at(0s), four_seconds("b"))
+  for second in 1..=20 {
+    stack.post(at(second * 1s), four_seconds("a"))
+    stack.post(at(second * 1s), four_seconds("b"))
+    expect stack.placements()[0].id == if second / 4 % 2 == 0 { a } else { b }
+  }
+}
+
+test "a repeat whose text keeps growing still gives way" {
+  var stack = Stack.new()
+  var saved = Notice { text: "Saved", height: 40, merging: :by_key("saved") }
+  stack.post(at(0s), saved)
+  failed = stack.post(at(0s), four_seconds("Failed"))
+  for second in 1..=60 {
+    saved.text += " holiday-photo-{second}.jpg"
+    stack.post(at(second * 1s), saved)
+  }
+
+  expect endings(edit stack).has((failed, :expired))
+}
+
+fn sending(left: Delay) -> Notice {
+  Notice { text: "Sending in {left}", height: 40, buttons: ["Undo"], lifetime: :exactly(left) }
+}
+
+test "a notice that's updated to need less time isn't covered partway through" {
+  var stack = Stack.new()
+  id = stack.post(at(0s), sending(10s))
+  stack.post(at(0s), four_seconds("Saved"))
+  for second in 1..10 {
+    expect stack.update(at(second * 1s), id, sending(10s - second * 1s))
+    expect stack.placements()[0].id == id
+  }
+
+  stack.advance(at(10s))
+  expect endings(edit stack) == [(id, :expired)]
+}
 
 data Renewal { wait: u8, length: u8, is_repeat: Bool }
 

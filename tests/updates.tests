@@ -1,7 +1,6 @@
-import notices { Delay, Notice, Stack }
-import ./helpers {
-  aim, at, endings, four_seconds, lasting, layout, news, shown_ids, tallies, upload,
-}
+// What an update does to a notice's contents, countdown, count and place in line.
+import notices { Notice, Stack }
+import ./helpers { at, endings, four_seconds, lasting, layout, news, shown_ids, tallies, upload }
 
 test "progress is updated in place, and the countdown starts when the job is done" {
   var stack = Stack.new()
@@ -35,43 +34,12 @@ test "new text restarts the countdown, and a new height doesn't" {
   expect stack.next_expiry() == at(6s)
 }
 
-fn sending(left: Delay) -> Notice {
-  Notice { text: "Sending in {left}", height: 40, buttons: ["Undo"], lifetime: :exactly(left) }
-}
-
-test "a notice that's updated to need less time isn't covered partway through" {
-  var stack = Stack.new()
-  id = stack.post(at(0s), sending(10s))
-  stack.post(at(0s), four_seconds("Saved"))
-  for second in 1..10 {
-    expect stack.update(at(second * 1s), id, sending(10s - second * 1s))
-    expect stack.placements()[0].id == id
-  }
-
-  stack.advance(at(10s))
-  expect endings(edit stack) == [(id, :expired)]
-}
-
 test "an update doesn't revive a notice that the user closed" {
   var stack = Stack.new()
   id = stack.post(at(0s), upload("Uploading"))
   stack.dismiss(at(1s), id)
   expect not stack.update(at(2s), id, upload("Uploading", 50))
   expect stack.placements().is_empty() and endings(edit stack) == [(id, :dismissed)]
-}
-
-test "Cancel doesn't turn into Delete under the pointer" {
-  var stack = Stack.new()
-  id = stack.post(at(0s), upload("Uploading", 99))
-  stack.move_pointer(at(0s), aim(30))
-  done = Notice { ..four_seconds("Uploaded"), height: 70, buttons: ["Delete"] }
-  expect stack.update(at(1s), id, done)
-  expect layout(stack) == "Uploaded 0..64 (Cancel)"
-  expect shown_ids(stack) == [id] and stack.placements()[0].notice == done
-  expect not stack.act(at(1s), id, "Cancel")
-
-  stack.move_pointer(at(2s), none)
-  expect layout(stack) == "Uploaded 0..70 [Delete]" and shown_ids(stack) == [id]
 }
 
 test "new text starts the count again, and cuts off the earlier merged ids" {

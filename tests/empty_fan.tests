@@ -1,6 +1,6 @@
 // A fan whose last notice has ended, where the second click of a double click is still to come.
 import notices { Notice, Shape, Stack }
-import ./helpers { aim, at, hovered, layout, undoable, upload }
+import ./helpers { aim, at, four_seconds, hovered, layout, shown_ids, undoable, upload }
 
 // Retry has been clicked on the only notice, at 1 s.
 fn after_retry(shape: Shape = Shape {}) -> Stack {
@@ -93,4 +93,17 @@ test "a finger that lifts between two taps ends the empty fan" {
   stack.post(at(1s), upload("Uploading"))
   stack.move_pointer(at(1100ms), aim(50))
   expect layout(stack) == "Uploading 0..64 [Cancel]" and hovered(stack) == "Uploading"
+}
+
+test "an emptied fan with no place for the next notice starts again at the edge" {
+  var stack = Stack.new(Shape { max_shown: 1, max_height: 40 })
+  a = stack.post(at(0s), four_seconds("a"))
+  b = stack.post(at(0s), four_seconds("b"))
+  stack.move_pointer(at(0s), aim(10))
+  stack.dismiss(at(1s), a)
+  expect layout(stack) == "b 0..40" and shown_ids(stack) == [b]
+  stack.dismiss(at(2s), b)
+  expect stack.is_fanned_out()
+  stack.advance(at(2500ms))
+  expect not stack.is_fanned_out()
 }
