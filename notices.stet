@@ -56,6 +56,8 @@ pub data Placement {
   time_left: Delay?,
 }
 
+// The notices of one window. The claims below are grouped as the rules in NOTES.md are, and cite
+// their numbers. A claim about just one call is on that call.
 pub type Stack {
   queue: Queue,
   pile: Pile,
@@ -66,18 +68,53 @@ pub type Stack {
   // narrower shape can take one out from under it again.
   disarmed: List<Id> = [],
 }
+  // ## Endings and counts
+  // Rule 1: no ending is lost before it's handed over. Queue claims that each post has just one.
+  claim every pub method except [take_endings] { @queue.continues(old @queue) }
+
+  // Only a post uses up an id.
+  claim every pub method except [post] { @queue.posts == old @queue.posts }
+
+  // A call that names no notice ends or changes none, but for the time that has passed.
+  claim every pub method except [post, update, dismiss, act, take_endings] {
+    if (old self).is_arranged() { only_passes_time(old self, self) }
+  }
+
+  // Rule 2: only a repeat can carry a count, or other jobs' ids, over to a new text.
+  claim every pub method except [post] { @queue.tallies_follow_text(old @queue) }
+
+  // ## Time
+
+  // Rule 4: only reading runs a countdown down, and a notice expires just when that reaches 0.
+  claim every pub method except [take_endings] {
+    if (old self).is_arranged() {
+      counts_only_reading(old self, self) and expires_only_when_read(old self, self)
+    }
+  }
+
+  // Only a post or an update can start a countdown afresh.
+  claim every pub method except [post, update, take_endings] {
+    if (old self).is_arranged() {
+      every entry in @queue.entries { has_counted_on(old self, self, entry) }
+    }
+  }
+
+  // Of the events that are given one time, as after a freeze, only the first can expire a notice.
+  claim every pub method except [take_endings] {
+    if (old self).is_arranged() and @now == old @now {
+      every entry in old @queue.entries { not @queue.has_expired(entry.id) }
+    }
+  }
+
+  // ## Layout
+
+  // Rule 5: the pile is up to date after every call, so it shows a notice if any is live. A new
+  // stack is arranged too, so the claims that assume this hold of every caller's stack.
   claim every pub method {
     if (old self).is_arranged() { @is_arranged() }
   }
 
-  claim every pub method except [take_endings] {
-    if (old self).is_arranged() {
-      counts_only_reading(old self, self)
-        and expires_only_when_read(old self, self)
-        and holds_aim(old self, self)
-    }
-  }
-
+  // Rule 8: a fan that's held open takes in all that it can. Any other pile is laid afresh.
   claim every pub method except [take_endings] {
     if @pile.holds_open(old @pile, @now, @queue.entries) {
       @pile.extends(old @pile, @queue.entries)
@@ -95,40 +132,31 @@ pub type Stack {
     }
   }
 
-  // New buttons never move or resize a box in an open fan, and nor does anything else.
+  // ## The pointer
+
+  // Rule 9: the notice under the pointer keeps its box and its button labels.
+  claim every pub method except [take_endings] {
+    if (old self).is_arranged() { holds_aim(old self, self) }
+  }
+
+  // Rule 11: nothing moves or resizes a box in an open fan.
   claim every pub method { @pile.keeps_boxes(old @pile, @now, @queue.entries) }
 
-  // The second click of a double click doesn't land on another notice.
+  // Rule 12: the second click of a double click doesn't land on a notice that has just joined.
   claim every pub method { @pile.spares_pointer(old @pile, @now, @queue.entries) }
+
+  // An empty fan waits for that click from the call that emptied it, whatever calls follow.
   claim every pub method { @pile.dates_emptying(old @pile, @now) }
 
-  // Nor does a click that was meant for the app, however a notice comes under the pointer.
+  // Rule 13: a notice is disarmed from when it comes under a resting pointer until that moves.
   claim every pub method { disarms_until_moved(old self, self) }
+
+  // So a click that was meant for the app presses no button, however a notice came under it.
   claim every pub method { offers_no_stray_click(old self, self) }
 
-  // Of the events that are given one time, as after a freeze, only the first can expire a notice.
-  claim every pub method except [take_endings] {
-    if (old self).is_arranged() and @now == old @now {
-      every entry in old @queue.entries { not @queue.has_expired(entry.id) }
-    }
-  }
+  // ## What the caller has set
 
-  // Only a post or an update can start a countdown afresh.
-  claim every pub method except [post, update, take_endings] {
-    if (old self).is_arranged() {
-      every entry in @queue.entries { has_counted_on(old self, self, entry) }
-    }
-  }
-
-  claim every pub method except [post, update, dismiss, act, take_endings] {
-    if (old self).is_arranged() { only_passes_time(old self, self) }
-  }
-
-  // Only a repeat can carry a count, or other jobs' ids, over to a new text.
-  claim every pub method except [post] { @queue.tallies_follow_text(old @queue) }
-
-  claim every pub method except [post] { @queue.posts == old @queue.posts }
-  claim every pub method except [take_endings] { @queue.continues(old @queue) }
+  // Each of these changes only by its own call, and the pace never does.
   claim every pub method except [move_pointer] { @pile.pointer == old @pile.pointer }
   claim every pub method except [set_visible] { @is_visible == old @is_visible }
   claim every pub method except [set_shape] { @pile.shape == old @pile.shape }
@@ -150,9 +178,11 @@ pub fn Stack.new(shape: Shape = Shape {}, pace: Pace = Pace {}) -> Stack {
 pub fn Stack.post(edit self, now: MonotonicTime, take posted: Notice) -> ignorable Id {
   claim @now == max(old @now, now)
   claim Int(result) == old @queue.posts and @queue.posts == old @queue.posts + 1
+
+  // Rule 2: it's merged just if it repeats a notice or has its key, and only a repeat is counted.
   claim if (old self).is_arranged() { only_posts(old self, self, result, old posted) }
 
-  // A job has one notice: a post never adds a second with the same key.
+  // Rule 3: a job has one notice, so a post never adds a second with the same key.
   claim every key: Text {
     @queue.count_with_key(key) <= max((old @queue).count_with_key(key), 1)
   }
@@ -247,7 +277,7 @@ pub fn Stack.move_pointer(edit self, now: MonotonicTime, pointer: Point?) {
   claim @now == max(old @now, now) and @pile.pointer == pointer
   claim if (old self).is_arranged() { keeps_pins_and_front(old self, self) }
 
-  // Fanning out moves no notice that was shown whole, even one that has just lost its pin.
+  // Rule 10: fanning out moves no notice that was shown whole, even one that has just lost its pin.
   claim if (old self).is_arranged() and @pile.comes_onto(old @pile) {
     @pile.keeps_whole(old @pile, @queue.entries)
   }
@@ -281,6 +311,8 @@ pub fn Stack.placements(self) -> List<Placement> {
   claim result.size == @pile.slots.size
   claim every i, placed in result { is_drawn_as(@pile.slots[i], placed) }
   claim every placed in result { @queue.entries.any(entry => has_contents_of(entry, placed)) }
+
+  // Rule 13: a button is enabled just if its notice has it now, and isn't disarmed.
   claim every placed in result {
     every button in placed.buttons {
       button.is_enabled
@@ -293,7 +325,7 @@ pub fn Stack.placements(self) -> List<Placement> {
       and placed.is_hovered == is_under(@pile.pointer, @pile.shape, @pile.slots[i])
   }
 
-  // Time never counts against a notice that's drawn as covered or hovered.
+  // Rule 4: time never counts against a notice that's drawn as covered or hovered.
   claim every placed in result {
     if placed.is_covered or placed.is_hovered { not @is_readable(placed.id) }
   }
@@ -308,7 +340,7 @@ pub fn Stack.placements(self) -> List<Placement> {
     }
   }
 
-  // Each pin is drawn whole, and nothing is drawn on it.
+  // Rule 7: each pin is drawn whole, and nothing is drawn on it.
   claim if @is_arranged() and @pile.reach is none {
     pins.size <= result.size and every i, pin in pins {
       is_drawn_whole(pin, result[i]) and every j in i + 1..result.size {
@@ -317,7 +349,7 @@ pub fn Stack.placements(self) -> List<Placement> {
     }
   }
 
-  // Pins never keep news away: the first of the others is drawn whole, and is being read.
+  // Rule 7: pins keep no news away. The first of the others is drawn whole, and is being read.
   claim if @is_arranged()
       and @pile.reach is none
       and front_beside(pins, @queue.entries) is some(front) {
@@ -326,6 +358,7 @@ pub fn Stack.placements(self) -> List<Placement> {
       and @is_readable(front.id) == @is_visible
   }
 
+  // Rule 6: only a pin can be more important than the pile's front.
   claim if @is_arranged() and @pile.reach is none {
     every entry in @queue.entries {
       is_among(entry, pins)
@@ -382,6 +415,17 @@ pub fn Stack.next_expiry(self) -> MonotonicTime? {
 
   left = try @queue.get(try @being_read())?.time_left
   if left <= MonotonicTime.distant_future() - @now { @now + left } else { none }
+}
+
+// The package's only two explicit panics are in these calls, and no caller's stack can reach them.
+// Nothing calls this function, which is only here to state that.
+fn can_be_drawn(stack: Stack) {
+  proved require stack.is_arranged()
+  claim never panics
+
+  proof pigeonhole(stack.pile.slots, slot => slot.id, stack.queue.entries.map(entry => entry.id))
+  _ = stack.placements()
+  _ = stack.waiting_count()
 }
 
 // Returns the one notice that time counts against, if there is one.

@@ -2,6 +2,7 @@
 
 part of notices
 
+// Whether the pile is up to date with the line.
 spec fn Stack.is_arranged(self) -> Bool {
   @pile.shows(@queue.entries) and @pile.has_latest_buttons(@queue.entries)
 }
@@ -168,14 +169,4 @@ spec fn has_contents_of(entry: Entry, placed: Placement) -> Bool {
     and placed.notice == entry.notice
     and placed.count == entry.tally.count
     and placed.time_left == entry.time_left
-}
-
-// The package's only two explicit panics are in these calls, and no caller's stack can reach them.
-fn can_be_drawn(stack: Stack) {
-  proved require stack.is_arranged()
-  claim never panics
-
-  proof pigeonhole(stack.pile.slots, slot => slot.id, stack.queue.entries.map(entry => entry.id))
-  _ = stack.placements()
-  _ = stack.waiting_count()
 }

@@ -49,7 +49,7 @@ pub type Pile {
     every i in 0..min(j, @pinned) { @slots[i].offset + @slots[i].height <= @slots[j].offset }
   }
 
-  // In a fan, no notice is on top of another.
+  // Rule 10 and Rule 12: in a fan, no notice is on top of another.
   claim if @reach is some(reach) {
     are_apart(@slots) and every slot in @slots { slot.end() <= reach }
   }

@@ -64,7 +64,8 @@ pub type Queue {
   // Every ending that has been handed to the caller.
   pub readonly collected: ProofOnly<List<Ending>> = proof_only([]),
 }
-  // Each notice that was posted is either still here or has just one ending, and no other has any.
+  // Rule 1: each notice that was posted is either still here or has just one ending, and no other
+  // has any.
   claim every id: Id {
     @entries.count(entry => entry.id == id)
         + @endings.count(ending => ending.id == id)
