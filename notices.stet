@@ -221,6 +221,9 @@ pub fn Stack.update(edit self, now: MonotonicTime, id: Id, take updated: Notice)
 
   @pass_time(now)
   is_live = @queue.update(id, updated)
+  prove @queue.tallies_follow_text(old @queue)
+  prove if (old self).is_arranged() { counts_only_reading(old self, self) }
+  prove if (old self).is_arranged() { expires_only_when_read(old self, self) }
   @arrange_and_disarm()
   is_live
 }
