@@ -142,7 +142,7 @@ pub fn Pile.arrange(
 //
 // It can hold a closed pile too. The front can expire in the very call that brings the pointer, and
 // a taller one can cost a notice its pin, which mustn't move a notice that was drawn whole.
-fn Pile.is_held(
+inline fn Pile.is_held(
   self,
   now: MonotonicTime,
   spread: [Slot],
@@ -171,7 +171,9 @@ fn Pile.would_move(self, whole: [Slot], entries: [Entry]) -> Bool {
 // Keeps what's drawn whole as an open fan, in which nothing moves: a notice that leaves leaves a
 // hole, and one that arrives only fills a hole if the far end has no room. That protects the button
 // that the pointer is heading for as well as the one that it's on.
-fn Pile.keep_open(
+//
+// This and is_held are inline because arrange then searches a long line for pins a little faster.
+inline fn Pile.keep_open(
   edit self,
   now: MonotonicTime,
   spread: [Slot],
