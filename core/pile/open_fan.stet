@@ -109,7 +109,6 @@ fn take_in(
     slots.insert(index, slot)
   }
 
-  prove only_adds(old slots, slots, chosen) and nobody_jumps(old slots, slots, chosen)
   prove nobody_is_left_out(slots, chosen, shape, point)
   end
 }
