@@ -221,10 +221,14 @@ pub fn Stack.update(edit self, now: MonotonicTime, id: Id, take updated: Notice)
 
   @pass_time(now)
   is_live = @queue.update(id, updated)
+
+  // These steps, and the two below, spare the claims on Stack a long search here.
   prove @queue.tallies_follow_text(old @queue)
   prove if (old self).is_arranged() { counts_only_reading(old self, self) }
   prove if (old self).is_arranged() { expires_only_when_read(old self, self) }
   @arrange_and_disarm()
+  prove @is_arranged()
+  prove @pile.keeps_boxes(old @pile, @now, @queue.entries)
   is_live
 }
 
