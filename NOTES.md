@@ -1,7 +1,7 @@
 # Notes
 
 ## Rules that must always hold
-The comment on each claim that proves one of these cites it by its number, as in "Rule 4".
+The main claims for each of these cite it in their comments, as in "Rule 4".
 
 ### Endings and counts
 1. Every notice that I post ends exactly once, whichever id I dismiss it by: as expired, dismissed, acted on
